@@ -1,0 +1,50 @@
+// One revision of an estimate.
+import ./panels { Pair, Panel }
+
+pub type Hours = Decimal(2)
+pub type Money = Decimal(2)
+
+// The hours and price of a line, a total of lines, or a difference between them.
+pub data Amount { hours: Hours = 0, price: Money = 0 }
+
+pub fn Amount.plus(self, other: Amount) -> Amount {
+  Amount { hours: @hours + other.hours, price: @price + other.price }
+}
+
+pub fn Amount.minus(self, other: Amount) -> Amount {
+  Amount { hours: @hours - other.hours, price: @price - other.price }
+}
+
+// The list is closed, so that a misspelled "paint" can't slip past the overlap rule.
+pub type Operation = repair | replace | paint | blend | refit | align | inspect | sublet | supply
+
+// What a line is for.
+pub type Subject = work(Panel, Operation) | deduction(Pair)
+
+// All that a line means. It leaves out the line's number and position, so nothing that compares
+// entries can depend on those.
+pub data Entry { subject: Subject, amount: Amount }
+
+// Where something is written, for messages to cite. Lines of the file are counted from 1.
+pub data Source { line_number: Int, text: Text }
+
+pub data Line { entry: Entry, source: Source }
+
+// The hours to deduct when both panels of a pair are painted.
+pub data Overlap { hours: Hours, source: Source }
+
+pub data Estimate {
+  name: Text,
+  supplement: Int,  // The original estimate is supplement 0.
+  overlaps: Map<Pair, Overlap>,
+  lines: List<Line>,
+}
+
+pub fn Estimate.total(self) -> Amount {
+  claim result.hours == @lines.sum(line => line.entry.amount.hours)
+  claim result.price == @lines.sum(line => line.entry.amount.price)
+
+  var total = Amount {}
+  for line in @lines { total = total.plus(line.entry.amount) }
+  total
+}

@@ -1,0 +1,80 @@
+// Reads one line of an estimate's file. README.md describes the syntax.
+import unicode
+import ./estimates { Amount, Entry, Hours, Money, Operation }
+import ./panels { Pair, Panel }
+
+pub type Statement = blank | name(Text) | supplement(Int) | overlap(Pair, Hours) | entry(Entry)
+
+pub table Mistake    | message: Str {
+  control_character  | "the line has a control character"
+  unknown_statement  | "expected estimate, supplement, overlap or a numbered line"
+  missing_name       | "expected the estimate's name, as in: estimate CLM-20417"
+  bad_supplement     | "expected the supplement's number, or 0 for the original"
+  bad_overlap        | "expected: overlap PANEL + PANEL | HOURS"
+  bad_entry          | "expected: NUMBER | PANEL | OPERATION | HOURS | PRICE"
+  bad_panel          | "expected one panel's name, with no + in it"
+  bad_pair           | "expected two different panels, as in: hood + left fender"
+  bad_hours          | "expected hours such as 2.5, with at most two decimal places"
+  bad_price          | "expected a price such as 1240.50, with at most two decimal places"
+  empty_overlap      | "an overlap's hours must be more than zero"
+  negative_hours     | "only a deduction may have negative hours"
+  positive_deduction | "a deduction's hours and price are written with a minus sign"
+  unknown_operation  | "the operation must be repair, replace, paint, blend, refit, align, inspect, sublet, supply or deduct"
+}
+
+pub fn read(line: Str) -> Statement {
+  // This covers comments too, where a stray line break could make an editor show a line that this
+  // program never sees.
+  if line.char_list().any(c => c != '\t' and c.is_unsafe_to_print()) {
+    fail Mistake.control_character
+  }
+
+  text = unicode.trim(line)
+  if text.is_empty() or text.starts_with("#") { return :blank }
+  if text[0].is_digit() { return :entry(read_entry(text)) }
+
+  (keyword, after) = unicode.split_prefix_where(text, c => not c.is_space())
+  rest = unicode.trim(after)
+  match keyword.lower_ascii() {
+    "estimate" => if rest.is_empty() { fail Mistake.missing_name } else { :name(rest) }
+    "supplement" => :supplement(read_supplement(rest) else fail Mistake.bad_supplement)
+    "overlap" => read_overlap(rest)
+    else => fail Mistake.unknown_statement
+  }
+}
+
+fn read_supplement(text: Str) -> Int? { Int.of(try text.parse_digits(10)) }
+
+fn read_overlap(text: Str) -> Statement {
+  [pair_text, hours_text] = columns(text) else fail Mistake.bad_overlap
+  pair = Pair.read(pair_text) else fail Mistake.bad_pair
+  hours = read_decimal<Hours>(hours_text) else fail Mistake.bad_hours
+  if hours <= 0 { fail Mistake.empty_overlap }
+  :overlap(pair, hours)
+}
+
+fn read_entry(text: Str) -> Entry {
+  [number, place, action, hours_text, price_text] = columns(text) else fail Mistake.bad_entry
+  if not number.bytes.all(byte => byte.is_digit()) { fail Mistake.bad_entry }
+  hours = read_decimal<Hours>(hours_text) else fail Mistake.bad_hours
+  price = read_decimal<Money>(price_text) else fail Mistake.bad_price
+  amount = Amount { hours, price }
+
+  if action.equals_no_case_ascii("deduct") {
+    pair = Pair.read(place) else fail Mistake.bad_pair
+    if hours > 0 or price > 0 { fail Mistake.positive_deduction }
+    return Entry { subject: :deduction(pair), amount }
+  }
+
+  operation = Operation.from_name(action.lower_ascii()) else fail Mistake.unknown_operation
+  panel = Panel.read(place) else fail Mistake.bad_panel
+  if hours < 0 { fail Mistake.negative_hours }
+  Entry { subject: :work(panel, operation), amount }
+}
+
+fn columns(text: Str) -> List<Str> { text.split('|').map(column => unicode.trim(column)) }
+
+// `D.read` also takes an exponent, which would let 1e3 pass for a small price.
+fn read_decimal<D: Decimal>(text: Str) -> D? {
+  if text.has('e') or text.has('E') { none } else { D.read(text) }
+}

@@ -1,0 +1,61 @@
+fn pair(text: Str) -> Pair { Pair.read(text) else panic("that's a pair") }
+
+expect read(each("", " \t", "# 1 | hood | paint | 1 | 1", "  #")) == :blank
+expect read("Estimate  RO #88 ") == :name("RO #88")
+expect read("supplement\t12") == :supplement(12)
+expect read("overlap Roof + hood | 0.4") == :overlap(pair("hood + roof"), 0.4)
+
+expect read(" 7 | Hood | PAINT | 2.8 | 173.60") == :entry(Entry {
+  subject: :work(Panel("hood"), :paint),
+  amount: Amount { hours: 2.8, price: 173.60 },
+})
+
+expect read("8|roof+hood|deduct|-.4|-24.8") == :entry(Entry {
+  subject: :deduction(pair("hood + roof")),
+  amount: Amount { hours: -0.4, price: -24.80 },
+})
+
+test "a line may be a credit" {
+  expect read("9 | tire | supply | 0 | -30") is :entry(entry) and entry.amount.price == -30
+}
+
+test "every operation is read, and is named in the message for an unknown one" {
+  operation = each(Operation.all)
+  expect read("1 | hood | {operation.name} | 1 | 1") is :entry(entry)
+    and entry.subject == :work(Panel("hood"), operation)
+  expect Mistake.unknown_operation.message.replace(",", "").words().has(operation.name)
+}
+
+expect read(
+  each("# a\r1 | hood | paint | 1 | 1", "# \u{2028}", "estimate \u{1b}[2J")
+) fails :control_character
+
+expect read(
+  each("hood | paint | 1 | 1", "total 5", "-1 | hood | paint | 1 | 1")
+) fails :unknown_statement
+
+expect read("estimate ") fails :missing_name
+
+expect read(
+  "supplement {each("", "-1", "1.5", "one", "9223372036854775808")}"
+) fails :bad_supplement
+
+expect read(each("overlap hood + roof 0.4", "overlap hood + roof | 0.4 | 1")) fails :bad_overlap
+expect read(each("overlap hood + Hood | 0.4", "1 | hood | deduct | -1 | -1")) fails :bad_pair
+expect read("overlap hood + roof | {each("0", "-0.4")}") fails :empty_overlap
+
+expect read(
+  each("1 | hood | paint | 1", "1 | hood | paint | 1 | 1 |", "1a | hood | paint | 1 | 1")
+) fails :bad_entry
+
+expect read("1 | {each("", "hood + roof")} | paint | 1 | 1") fails :bad_panel
+expect read("1 | hood | {each("", "pain", "refinish")} | 1 | 1") fails :unknown_operation
+expect read("1 | hood | paint | {each("", "1.005", "1e1", "2h")} | 1") fails :bad_hours
+
+expect read(
+  "1 | hood | paint | 1 | {each("", "-", ".", "9.999", "1E3", "1,240", "$5", "5 # a")}"
+) fails :bad_price
+
+expect read("1 | hood | paint | 1 | 99999999999999999999") fails :bad_price
+expect read("1 | hood | paint | -0.4 | 1") fails :negative_hours
+expect read("1 | hood + roof | deduct | {each("0.4 | -1", "-0.4 | 1")}") fails :positive_deduction
