@@ -1,0 +1,86 @@
+// Reads a whole estimate from the text of its file.
+import ./estimates { Entry, Estimate, Hours, Line, Overlap, Source }
+import ./panels { Pair }
+import ./problems { Problem }
+import ./statements
+
+pub data Malformed { problems: List<Problem> }
+
+// An estimate's prices, without their signs, must add up to at most this many hundredths, and so
+// must its hours. Then no total or difference of two estimates can overflow 64 bits.
+const max_volume = 1_000_000_000_000_000_000
+
+// What has been read so far.
+type Draft {
+  names: List<(Text, Source)> = [],
+  supplements: List<(Int, Source)> = [],
+  overlaps: Map<Pair, Overlap> = Map(),
+  lines: List<Line> = [],
+  problems: List<Problem> = [],
+}
+
+// Fails with every problem in the text, and not just the first.
+pub fn parse(text: Str) -> Estimate {
+  var draft = Draft {}
+  for index, line in text.lines() {
+    draft.add(line, Source { line_number: index + 1, text: line.trim() })
+  }
+
+  Draft { names, supplements, overlaps, lines, problems: found } = take draft
+  var problems = found
+  name = only("estimate NAME", names, edit problems)
+  supplement = only("supplement NUMBER", supplements, edit problems)
+  if is_too_large(lines) {
+    problems.push(Problem { message: "the hours or prices are too large to add up" })
+  }
+
+  if problems.is_empty() and name is some(known_name) and supplement is some(number) {
+    return Estimate { name: known_name, supplement: number, overlaps, lines }
+  }
+
+  fail Malformed { problems }
+}
+
+fn Draft.add(edit self, line: Str, take source: Source) {
+  statement = statements.read(line) catch mistake {
+    @problems.push(Problem { message: mistake.message, sources: [source] })
+    return
+  }
+
+  match statement {
+    :blank => {}
+    :name(name) => @names.push((name, source))
+    :supplement(number) => @supplements.push((number, source))
+    :overlap(pair, hours) => @declare(pair, Overlap { hours, source })
+    :entry(entry) => @lines.push(Line { entry, source })
+  }
+}
+
+// A pair that's declared again, either way around, is still one overlap.
+fn Draft.declare(edit self, pair: Pair, overlap: Overlap) {
+  first = @overlaps.get_or_insert(pair, overlap)
+  if first.hours != overlap.hours {
+    @problems.push(Problem {
+      message: "the overlap {pair} is declared with different hours",
+      sources: [first.source, overlap.source],
+    })
+  }
+}
+
+// Returns the value of a statement that must appear exactly once, or else adds a problem.
+fn only<T: Copy>(form: Str, found: [(T, Source)], edit problems: List<Problem>) -> T? {
+  if found is [(value, _)] { return value }
+  problems.push(Problem {
+    message: "expected exactly one line of the form: {form}",
+    sources: found.map(((_, source)) => source),
+  })
+
+  none
+}
+
+fn is_too_large(lines: [Line]) -> Bool {
+  lines.sum(line => magnitude(line.entry.amount.hours.units)) > max_volume
+    or lines.sum(line => magnitude(line.entry.amount.price.units)) > max_volume
+}
+
+fn magnitude(units: i128) -> i128 { max(units, -units) }
