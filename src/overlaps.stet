@@ -1,0 +1,148 @@
+// The rule that paint labor shared by two panels is billed only once.
+import ./estimates { Estimate, Line, Overlap, Subject }
+import ./panels { Pair, Panel }
+import ./problems { Problem }
+
+// A revision that follows the overlap rules.
+pub type Accepted { pub readonly estimate: Estimate }
+  claim follows_the_rules(@estimate)
+
+pub data Rejected { problems: List<Problem> }
+
+spec fn lines_for(estimate: Estimate, subject: Subject) -> [Line] {
+  estimate.lines.filter(line => line.entry.subject == subject)
+}
+
+spec fn paint_lines(estimate: Estimate, panel: Panel) -> [Line] {
+  lines_for(estimate, :work(panel, :paint))
+}
+
+// Once both panels are painted, each is painted once, and there's one deduction, of the declared
+// hours. It takes something off the price, unless a panel is painted at no charge. Until both are
+// painted, there's no deduction.
+spec fn is_settled(first: [Line], second: [Line], deductions: [Line], overlap: Overlap) -> Bool {
+  if first.size == 0 or second.size == 0 { return deductions.size == 0 }
+  first.size == 1
+    and second.size == 1
+    and deductions.size == 1
+    and deductions[0].entry.amount.hours.units + overlap.hours.units == 0
+    and (deductions[0].entry.amount.price < 0
+      or first[0].entry.amount.price <= 0
+      or second[0].entry.amount.price <= 0)
+}
+
+spec fn settles_every_overlap(estimate: Estimate) -> Bool {
+  every pair, overlap in estimate.overlaps {
+    is_settled(
+      paint_lines(estimate, pair.first),
+      paint_lines(estimate, pair.second),
+      lines_for(estimate, :deduction(pair)),
+      overlap,
+    )
+  }
+}
+
+spec fn declares_every_deduction(estimate: Estimate) -> Bool {
+  every line in estimate.lines {
+    if line.entry.subject is :deduction(pair) { estimate.overlaps.has(pair) }
+  }
+}
+
+spec fn follows_the_rules(estimate: Estimate) -> Bool {
+  settles_every_overlap(estimate) and declares_every_deduction(estimate)
+}
+
+pub fn accept(take estimate: Estimate) -> Accepted {
+  claim succeeds == follows_the_rules(old estimate)
+  claim if succeeds { identical(result.estimate, old estimate) }
+
+  problems = unsettled_overlaps(estimate) + undeclared_deductions(estimate)
+  if not problems.is_empty() { fail Rejected { problems } }
+  Accepted { estimate }
+}
+
+// The harm: each panel's paint line includes the shared labor, and each deduction takes it off
+// again. In an accepted revision, that leaves it billed just once.
+pub proof fn shared_labor_is_billed_once(revision: Accepted, a: Panel, b: Panel, pair: Pair) {
+  require Pair.of(a, b) == pair, revision.estimate.overlaps.has(pair)
+
+  spec lines = revision.estimate.lines
+  spec paints_a = lines.count(line => line.entry.subject == :work(a, :paint))
+  spec paints_b = lines.count(line => line.entry.subject == :work(b, :paint))
+  spec deductions = lines.count(line => line.entry.subject == :deduction(pair))
+  claim if paints_a > 0 and paints_b > 0 {
+    deductions == 1 and paints_a + paints_b - deductions == 1
+  }
+}
+
+fn unsettled_overlaps(estimate: Estimate) -> List<Problem> {
+  claim result.is_empty() == settles_every_overlap(estimate)
+
+  groups = estimate.lines.group_by(line => line.entry.subject)
+  var problems = List<Problem>()
+  for pair, overlap in estimate.overlaps {
+    first = group(groups, :work(pair.first, :paint))
+    second = group(groups, :work(pair.second, :paint))
+    deductions = group(groups, :deduction(pair))
+    if find_fault(first, second, deductions, overlap) is some(fault) {
+      problems.push(Problem {
+        message: fault.describe(pair, overlap),
+        sources: [overlap.source] + (first + second + deductions).map(line => line.source),
+      })
+    }
+  }
+
+  problems
+}
+
+fn group(groups: Map<Subject, List<Line>>, subject: Subject) -> List<Line> {
+  if groups.get(subject) is some(lines) { lines } else { [] }
+}
+
+type Fault = not_due | not_deducted | deducted_again | painted_again | wrong_hours | no_credit
+
+// `first` and `second` are the paint lines of the overlap's two panels.
+fn find_fault(first: [Line], second: [Line], deductions: [Line], overlap: Overlap) -> Fault? {
+  claim (result is none) == is_settled(first, second, deductions, overlap)
+
+  if first.is_empty() or second.is_empty() {
+    return if deductions.is_empty() { none } else { :not_due }
+  }
+
+  if deductions.is_empty() { return :not_deducted }
+  if deductions.size > 1 { return :deducted_again }
+  if first.size > 1 or second.size > 1 { return :painted_again }
+
+  deducted = deductions[0].entry.amount
+  if deducted.hours != -overlap.hours { return :wrong_hours }
+  are_both_charged = first[0].entry.amount.price > 0 and second[0].entry.amount.price > 0
+  if are_both_charged and deducted.price >= 0 { :no_credit } else { none }
+}
+
+fn Fault.describe(self, pair: Pair, overlap: Overlap) -> Text {
+  billed_twice = "shared paint labor on {pair} is billed twice"
+  match self {
+    :not_deducted => "{billed_twice}: {overlap.hours} hours must be deducted"
+    :painted_again => "{billed_twice}: a panel has more than one paint line"
+    :no_credit => "{billed_twice}: the deduction takes nothing off the price"
+    :deducted_again => "the overlap {pair} is deducted more than once"
+    :wrong_hours => "the deduction for {pair} must be exactly {overlap.hours} hours"
+    :not_due => "the overlap {pair} is deducted, but its panels aren't both painted"
+  }
+}
+
+fn undeclared_deductions(estimate: Estimate) -> List<Problem> {
+  claim result.is_empty() == declares_every_deduction(estimate)
+
+  var problems = List<Problem>()
+  for line in estimate.lines {
+    if line.entry.subject is :deduction(pair) and not estimate.overlaps.has(pair) {
+      problems.push(Problem {
+        message: "the overlap {pair} is deducted, but isn't declared",
+        sources: [line.source],
+      })
+    }
+  }
+
+  problems
+}

@@ -1,0 +1,60 @@
+import ./parser
+
+// Returns each problem's message and the lines that it cites. `lines` start at line 4.
+fn verdict(lines: [Str]) -> List<Text> {
+  estimate = parser.parse("estimate A\nsupplement 1\noverlap roof + hood | 0.4\n{lines.join("\n")}")
+
+  _ = accept(estimate) catch rejected {
+    return rejected.problems.map(problem => {
+      "{problem.message} {problem.sources.map(source => source.line_number).sorted()}"
+    })
+  }
+
+  []
+}
+
+const hood = "1 | hood | paint | 2.8 | 173.60"
+const roof = "2 | Roof | paint | 3.0 | 186.00"
+const deduction = "3 | hood + roof | deduct | -0.4 | -24.80"
+const reversed = "4 | roof + hood | deduct | -0.4 | -24.80"
+
+expect verdict([hood, roof, each(deduction, reversed)]).is_empty()
+expect verdict([reversed, roof, hood]).is_empty()
+expect verdict([]).is_empty()
+expect verdict([hood, hood, "2 | roof | {each("repair", "blend")} | 1 | 62"]).is_empty()
+
+expect verdict([hood, "9 | door | paint | 1 | 62", roof])
+  == ["shared paint labor on hood + roof is billed twice: 0.40 hours must be deducted [3, 4, 6]"]
+
+expect verdict([hood, roof, deduction, each(deduction, reversed)])
+  == ["the overlap hood + roof is deducted more than once [3, 4, 5, 6, 7]"]
+
+expect verdict([hood, roof, each(hood, roof), deduction]) == [
+  "shared paint labor on hood + roof is billed twice: a panel has more than one paint line [3, 4, 5, 6, 7]",
+]
+
+expect verdict([hood, roof, "3 | hood + roof | deduct | {each("0", "-0.39", "-0.41")} | -24.80"])
+  == ["the deduction for hood + roof must be exactly 0.40 hours [3, 4, 5, 6]"]
+
+expect verdict([each(hood, roof), deduction])
+  == ["the overlap hood + roof is deducted, but its panels aren't both painted [3, 4, 5]"]
+
+expect verdict([hood, "2 | door | paint | 1 | 62", "3 | hood + door | deduct | -0.4 | -24.80"])
+  == ["the overlap door + hood is deducted, but isn't declared [6]"]
+
+test "a deduction takes something off the price, unless a panel is painted at no charge" {
+  empty = "3 | hood + roof | deduct | -0.4 | 0"
+  expect verdict([hood, roof, empty]) == [
+    "shared paint labor on hood + roof is billed twice: the deduction takes nothing off the price [3, 4, 5, 6]",
+  ]
+
+  expect verdict([hood, "2 | roof | paint | 3.0 | 0", empty]).is_empty()
+}
+
+test "a panel with two neighbors needs a deduction for each" {
+  lines = ["overlap hood + door | 0.2", hood, roof, "5 | door | paint | 1 | 62", deduction]
+  expect verdict(lines)
+    == ["shared paint labor on door + hood is billed twice: 0.20 hours must be deducted [4, 5, 7]"]
+
+  expect verdict(lines + ["6 | door + hood | deduct | -0.2 | -12.40"]).is_empty()
+}
