@@ -21,6 +21,22 @@ pub type Operation = repair | replace | paint | blend | refit | align | inspect 
 // What a line is for.
 pub type Subject = work(Panel, Operation) | deduction(Pair)
 
+// The panel or the pair, as an estimate would write it.
+pub fn Subject.place(self) -> Text {
+  match self {
+    :work(panel, _) => Text(panel)
+    :deduction(pair) => "{pair}"
+  }
+}
+
+// The operation, as an estimate would write it.
+pub fn Subject.action(self) -> Str {
+  match self {
+    :work(_, operation) => operation.name
+    :deduction(_) => "deduct"
+  }
+}
+
 // All that a line means. It leaves out the line's number and position, so nothing that compares
 // entries can depend on those.
 pub data Entry { subject: Subject, amount: Amount }
@@ -48,3 +64,5 @@ pub fn Estimate.total(self) -> Amount {
   for line in @lines { total = total.plus(line.entry.amount) }
   total
 }
+
+pub fn Estimate.entries(self) -> List<Entry> { @lines.map(line => line.entry) }

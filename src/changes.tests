@@ -1,0 +1,56 @@
+import ./parser
+
+// Each line is given without its number.
+fn revision(lines: [Str], first_number: Int = 1) -> Estimate {
+  var text = "estimate A\nsupplement 0\n"
+  for index, line in lines { text.add("{first_number + index} | {line}\n") }
+  parser.parse(text)
+}
+
+fn listed(before: [Str], after: [Str]) -> List<Text> {
+  between(revision(before), revision(after, first_number: 50)).map(change => {
+    (kind, entry) = match change {
+      :added(entry) => ("added", entry)
+      :removed(entry) => ("removed", entry)
+      :changed(_, entry) => ("changed", entry)
+    }
+
+    effect = change.effect()
+    "{kind} {entry.subject.place()} {entry.subject.action()} {effect.hours} {effect.price}"
+  })
+}
+
+const hood = "hood | repair | 2 | 124"
+const roof = "roof | paint | 3 | 186"
+const clip = "clip | supply | 0 | 1.25"
+
+expect listed([], []).is_empty()
+expect listed([hood, clip, roof, clip], [clip, clip, roof, hood]).is_empty()
+expect listed([hood], ["HOOD | Repair | 2.00 | 124.0"]).is_empty()
+expect listed(["a + b | deduct | -1 | -62"], ["b + a | deduct | -1 | -62"]).is_empty()
+
+expect listed([roof], [hood])
+  == ["added hood repair 2.00 124.00", "removed roof paint -3.00 -186.00"]
+
+expect listed([hood], ["hood | repair | 2 | 124.01"]) == ["changed hood repair 0.00 0.01"]
+expect listed([hood], ["hood | repair | 1.5 | 124"]) == ["changed hood repair -0.50 0.00"]
+expect listed([clip], [clip, clip]) == ["added clip supply 0.00 1.25"]
+expect listed([], ["hood | inspect | 0 | 0"]) == ["added hood inspect 0.00 0.00"]
+
+expect listed([hood], ["hood | replace | 1 | 500"])
+  == ["removed hood repair -2.00 -124.00", "added hood replace 1.00 500.00"]
+
+test "of two lines for the same work, only the one that changed is listed" {
+  expect listed([hood, "hood | repair | 1 | 62"], ["hood | repair | 3 | 186", hood])
+    == ["changed hood repair 2.00 124.00"]
+}
+
+test "lines that swap their prices are changes, though the totals are the same" {
+  expect listed([hood, roof], ["hood | repair | 2 | 186", "roof | paint | 3 | 124"])
+    == ["changed hood repair 0.00 62.00", "changed roof paint 0.00 -62.00"]
+}
+
+test "the largest amounts don't overflow" {
+  expect listed(["a | supply | 0 | -10000000000000000"], ["a | supply | 0 | 10000000000000000"])
+    == ["changed a supply 0.00 20000000000000000.00"]
+}
