@@ -1,0 +1,80 @@
+// The report that the adjuster reads.
+import unicode
+import ./changes { Change }
+import ./estimates { Amount, Estimate, Hours, Money }
+import ./overlaps { Accepted }
+import ./panels { Pair, Panel }
+
+// Compares each revision with the one before it.
+pub fn render(revisions: [Accepted]) -> Text {
+  require not revisions.is_empty()
+
+  first = revisions[0].estimate
+  last = revisions[revisions.size - 1].estimate
+  var sections: List<Text> = ["Estimate {first.name}\n"]
+  for at in 1..revisions.size {
+    sections.push(comparison(revisions[at - 1].estimate, revisions[at].estimate))
+  }
+
+  if revisions.size == 1 {
+    sections.push("Accepted {title(first)}: {in_words(first.total())}\n")
+  } else if revisions.size > 2 {
+    net = last.total().minus(first.total())
+    sections.push(
+      "Overall, from {title(first)} to {title(last)}: {signed(net.hours)} hours, {signed(net.price)}\n"
+    )
+  }
+
+  sections.join("\n")
+}
+
+fn comparison(before: Estimate, after: Estimate) -> Text {
+  listed = changes.between(before, after)
+  body = if listed.is_empty() { "No lines changed.\n" } else { change_table(listed) }
+  totals = unicode.format_table(
+    [
+      ["", "Hours", "Price"],
+      ["Total of {title(before)}"] + plain_cells(before.total()),
+      ["Net change"] + signed_cells(changes.net_effect(listed)),
+      ["Total of {title(after)}"] + plain_cells(after.total()),
+    ],
+    [:left, :right, :right],
+  )
+
+  "From {title(before)} to {title(after)}\n\n{body}\n{totals}"
+}
+
+fn change_table(listed: [Change]) -> Text {
+  var rows: List<List<Text>> = [["Change", "Panel", "Operation", "Hours", "Price"]]
+  for change in listed { rows.push(change_row(change)) }
+  unicode.format_table(rows, [:left, :left, :left, :right, :right])
+}
+
+fn change_row(change: Change) -> List<Text> {
+  (kind, subject) = match change {
+    :added(entry) => ("added", entry.subject)
+    :removed(entry) => ("removed", entry.subject)
+    :changed(_, entry) => ("changed", entry.subject)
+  }
+
+  var row: List<Text> = [kind, subject.place(), subject.action()]
+  row.append(signed_cells(change.effect()))
+  if change is :changed(before, after) {
+    row.push("was {in_words(before.amount)}; now {in_words(after.amount)}")
+  }
+
+  row
+}
+
+fn title(estimate: Estimate) -> Text {
+  if estimate.supplement == 0 { "the original" } else { "supplement {estimate.supplement}" }
+}
+
+fn in_words(amount: Amount) -> Text { "{plain(amount.hours)} hours, {plain(amount.price)}" }
+fn plain_cells(amount: Amount) -> List<Text> { [plain(amount.hours), plain(amount.price)] }
+fn signed_cells(amount: Amount) -> List<Text> { [signed(amount.hours), signed(amount.price)] }
+fn plain<D: Decimal>(value: D) -> Text { value.text().with_commas() }
+
+fn signed<D: Decimal>(value: D) -> Text {
+  if value.units > 0 { "+{plain(value)}" } else { plain(value) }
+}
