@@ -18,7 +18,10 @@ pub fn Problem.describe(self, file_name: Str) -> Text {
 test "a problem cites its lines in order, and is safe to show" {
   problem = Problem {
     message: "wrong",
-    sources: [Source { line_number: 9, text: "b\u{1b}[2J" }, Source { line_number: 2, text: "a\tb" }],
+    sources: [
+      Source { line_number: 9, text: "b\u{1b}[2J" },
+      Source { line_number: 2, text: "a\tb" },
+    ],
   }
 
   expect problem.describe("f") == "f: wrong\n  f:2: a b\n  f:9: b\u{fffd}[2J"
