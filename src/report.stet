@@ -1,9 +1,9 @@
 // The report that the adjuster reads.
 import unicode
 import ./changes { Change }
-import ./estimates { Amount, Estimate, Hours, Money }
+import ./estimates { Amount, Estimate }
 import ./overlaps { Accepted }
-import ./panels { Pair, Panel }
+import ./panels { Pair }
 
 // Compares each revision with the one before it.
 pub fn render(revisions: [Accepted]) -> Text {
@@ -41,7 +41,37 @@ fn comparison(before: Estimate, after: Estimate) -> Text {
     [:left, :right, :right],
   )
 
-  "From {title(before)} to {title(after)}\n\n{body}\n{totals}"
+  notes = overlap_notes(before, after).map(note => "{note}\n").join("")
+  ["From {title(before)} to {title(after)}\n", body, notes, totals]
+    .filter(paragraph => not paragraph.is_empty())
+    .join("\n")
+}
+
+// A declaration costs nothing by itself, but dropping or shrinking one is a way to bill more.
+fn overlap_notes(before: Estimate, after: Estimate) -> List<Text> {
+  painted = Set.of(after.lines.filter_map(line => {
+    if line.entry.subject is :work(panel, :paint) { panel } else { none }
+  }))
+
+  var notes = List<(Pair, Text)>()
+  for pair, overlap in after.overlaps {
+    hours = plain(overlap.hours)
+    match before.overlaps.get(pair) {
+      none => notes.push((pair, "is now declared, at {hours} hours"))
+      some(earlier) => if earlier.hours != overlap.hours {
+        notes.push((pair, "is now {hours} hours, and was {plain(earlier.hours)}"))
+      }
+    }
+  }
+
+  for pair, _ in before.overlaps {
+    if after.overlaps.has(pair) { continue }
+    is_painted = painted.has(pair.first) and painted.has(pair.second)
+    warning = if is_painted { ", THOUGH BOTH PANELS ARE PAINTED" } else { "" }
+    notes.push((pair, "is no longer declared{warning}"))
+  }
+
+  notes.sorted().map(((pair, note)) => "The overlap {pair} {note}.")
 }
 
 fn change_table(listed: [Change]) -> Text {

@@ -57,3 +57,36 @@ test "three revisions make two comparisons and an overall change" {
 
     """
 }
+
+test "changes to the declared overlaps are noted" {
+  before = revision(1, [
+    "overlap c + d | 0.4",
+    "overlap a + b | 0.4",
+    "overlap e + f | 0.4",
+    "1 | a | paint | 1 | 62",
+  ])
+
+  after = revision(2, [
+    "overlap f + e | 0.4",
+    "overlap d + c | 0.2",
+    "overlap b + c | 1",
+    "1 | a | paint | 1 | 62",
+  ])
+
+  expect render([before, after]).contains("""
+    No lines changed.
+
+    The overlap a + b is no longer declared.
+    The overlap b + c is now declared, at 1.00 hours.
+    The overlap c + d is now 0.20 hours, and was 0.40.
+
+
+    """)
+}
+
+test "dropping an overlap along with its deduction gets a warning" {
+  paint = ["1 | a | paint | 1 | 62", "2 | b | paint | 1 | 62"]
+  before = revision(1, paint + ["overlap a + b | 0.4", "3 | a + b | deduct | -0.4 | -24.80"])
+  expect render([before, revision(2, paint)])
+    .contains("The overlap a + b is no longer declared, THOUGH BOTH PANELS ARE PAINTED.\n")
+}
