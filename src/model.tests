@@ -1,0 +1,133 @@
+// Generated estimates go in as text, and the report and messages are read back as text. What's
+// expected is worked out from the spec's words, with none of the program's helpers.
+import random
+import ./report
+import ./revisions { File }
+
+// With few values, lines often repeat or name the same panels.
+type Part = door | hood | roof
+type Action = paint | repair
+type Tenths = Int where 0 <= it <= 2
+type Cents = Int where -200_000 <= it <= 200_000
+
+data Work { part: Part, action: Action, tenths: Tenths, cents: Cents }
+
+fn decimal(hundredths: Int) -> Text {
+  "{if hundredths < 0 { "-" } else { "" }}{hundredths.abs() / 100}.{(hundredths.abs() % 100).zero_pad(2)}"
+}
+
+fn hundredths(printed: Str) -> Int {
+  printed.replace(",", "").replace(".", "").to_int() else panic("{printed} isn't a number")
+}
+
+fn file(supplement: Int, work: [Work], first_number: Int = 1) -> File {
+  var text = "estimate A\nsupplement {supplement}\n"
+  for index, line in work {
+    text.add("{first_number + index} | {line.part} | {line.action} | 0.{line.tenths} | ")
+    text.add("{decimal(line.cents)}\n")
+  }
+
+  File { name: "f{supplement}", text }
+}
+
+fn printed(before: File, after: File) -> Text { report.render(revisions.review([before, after])) }
+
+fn shuffled(work: [Work], seed: u32) -> List<Work> {
+  var rng = random.new(seed), result = copy work
+  rng.shuffle(edit result)
+  result
+}
+
+// The hours and price, in hundredths, on each row that starts with one of `labels`.
+fn amounts(text: Str, labels: [Str]) -> List<(Int, Int)> {
+  text.lines().filter(row => labels.any(label => row.starts_with(label))).map(row => {
+    numbers = row.words().filter(word => word.has('.'))
+    (hundredths(numbers[0]), hundredths(numbers[1]))
+  })
+}
+
+fn total(work: [Work]) -> (Int, Int) {
+  (work.sum(line => line.tenths * 10), work.sum(line => line.cents))
+}
+
+test "the printed changes add up to the printed totals" (
+  kept: List<Work>,
+  dropped: List<Work>,
+  added: List<Work>,
+) {
+  (before, after) = (kept + dropped, added + kept)
+  text = printed(file(0, before), file(1, after))
+  difference = (total(after).0 - total(before).0, total(after).1 - total(before).1)
+  rows = amounts(text, ["added", "removed", "changed"])
+  expect (rows.sum(row => row.0), rows.sum(row => row.1)) == difference
+  expect amounts(text, ["Total", "Net"]) == [total(before), difference, total(after)]
+}
+
+test "a panel's operation is never both added and removed" (before: List<Work>, after: List<Work>) {
+  rows = printed(file(0, before), file(1, after))
+    .lines()
+    .map(row => row.words().list().first_items(3).join(" "))
+  for part in Part.all {
+    for action in Action.all {
+      growth = after.count(line => line.part == part and line.action == action)
+        - before.count(line => line.part == part and line.action == action)
+      expect rows.count(row => row == "added {part} {action}") == max(growth, 0)
+      expect rows.count(row => row == "removed {part} {action}") == max(-growth, 0)
+    }
+  }
+}
+
+test "reordering and renumbering don't alter the report" (
+  before: List<Work>,
+  after: List<Work>,
+  seed: u32,
+  first_number: u16,
+) {
+  moved = file(1, shuffled(before, seed), first_number)
+  expect printed(file(0, before), moved).contains("\nNo lines changed.\n")
+  expect printed(file(0, shuffled(before, seed)), file(1, shuffled(after, seed), first_number))
+    == printed(file(0, before), file(1, after))
+}
+
+// Returns the lines of the file that a rejection cites, or none if the revision is accepted.
+fn cited(lines: [Text]) -> List<Text>? {
+  text = "estimate A\nsupplement 1\n{lines.join("\n")}"
+  _ = revisions.review([File { name: "f", text }]) catch refusal {
+    :rejected(messages) = refusal else panic("the file is well formed")
+    return messages.join("\n").lines().filter_map(row => {
+      (place, quoted) = (try row.strip_prefix("  f:")).cut(':')
+      line = text.lines()[(try place.to_int()) - 1]
+      if quoted != " {line}" { panic("{row} cites the wrong line") }
+      Text(line)
+    })
+  }
+
+  none
+}
+
+test "every small case of an overlap, named either way around" {
+  names = ["hood + roof", "Roof+HOOD"]
+  declarations: List<Text> = names.map(name => "overlap {name} | 0.4")
+  for declared in [declarations[..0], declarations[..1], declarations[1..], declarations[..]] {
+    for counts in 0..81 {
+      (hoods, roofs, forward, backward) = (counts % 3, counts / 3 % 3, counts / 9 % 3, counts / 27)
+      paints = List.filled_by(hoods, i => "1{i} | hood | paint | 2 | 124")
+        + List.filled_by(roofs, i => "2{i} | roof | paint | 3 | 186")
+      deductions = List.filled_by(forward, i => "3{i} | {names[0]} | deduct | -0.4 | -24.80")
+        + List.filled_by(backward, i => "4{i} | {names[1]} | deduct | -0.4 | -24.80")
+      bystanders: List<Text> = ["5 | door | paint | 1 | 62", "6 | hood | repair | 1 | 62"]
+      verdict = cited(deductions + bystanders + paints + declared)
+
+      if declared.size > 0 and hoods > 0 and roofs > 0 {
+        expect (verdict is none) == (paints.size == 2 and deductions.size == 1)
+      } else {
+        expect (verdict is none) == deductions.is_empty()
+      }
+
+      if verdict is some(lines) {
+        expect lines
+          == if declared.is_empty() { deductions } else { deductions + paints + declared[..1] }
+      }
+    }
+  }
+}

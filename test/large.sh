@@ -1,0 +1,36 @@
+#!/bin/sh
+# Runs the built program on estimates of 100,000 lines, which would take minutes if any step
+# compared each line with every other.
+set -eu
+
+# Writes supplement $1: a chain of overlapping painted panels, and many lines for the same work.
+# Each price is $2 cents above its base. Odd supplements are in reverse order.
+estimate() {
+  awk -v supplement="$1" -v cents="$2" 'BEGIN {
+    n = 25000
+    print "estimate LARGE"
+    print "supplement " supplement
+    for (k = 1; k <= n; k++) {
+      i = supplement % 2 ? n + 1 - k : k
+      j = i % n + 1
+      printf "overlap panel %d + panel %d | 0.4\n", i, j
+      printf "%d | panel %d | paint | 2 | 124.%02d\n", k, i, cents
+      printf "%d | panel %d + panel %d | deduct | -0.4 | -24.80\n", k, j, i
+      printf "%d | clip | supply | 0 | %d.%02d\n", k, i, cents
+    }
+  }'
+}
+
+estimate 0 0 > s0
+estimate 1 0 > s1
+estimate 2 1 > s2
+"$PROGRAM" s0 s1 s2 > out
+test "$(grep -c '^No lines changed' out)" = 1
+test "$(grep -c '^changed .* +0\.01 ' out)" = 50000
+grep -qxF 'Overall, from the original to supplement 2: 0.00 hours, +500.00' out
+
+grep -v deduct s2 > undeducted
+code=0
+"$PROGRAM" s0 undeducted > out 2> err || code=$?
+test "$code" = 1
+test "$(grep -c 'billed twice' err)" = 25000
