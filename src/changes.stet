@@ -65,6 +65,9 @@ pub fn between(before: Estimate, after: Estimate) -> List<Change> {
   }
 
   claim if is_permutation(before.entries(), after.entries()) { result.is_empty() }
+  claim every change in result {
+    if change is :changed(was, now) { was.subject == now.subject }
+  }
 
   old_entries = before.entries()
   new_entries = after.entries()
@@ -75,12 +78,14 @@ pub fn between(before: Estimate, after: Estimate) -> List<Change> {
 
 // The listed changes add up to the difference in totals, in both hours and price.
 pub proof fn changes_add_up(before: Estimate, after: Estimate) {
-  claim net_effect(between(before, after)) == after.total().minus(before.total())
+  claim net_effect(between(before, after)).price == after.total().price - before.total().price
+  claim net_effect(between(before, after)).hours == after.total().hours - before.total().hours
 
-  // Either revision, with the other's side of the changes, holds the same entries.
   spec changes = between(before, after)
   spec left = before.entries() + new_sides(changes)
   spec right = after.entries() + old_sides(changes)
+
+  // Either revision, with the other's side of the changes, holds the same entries.
   prove is_permutation(left, right)
   permutation_sum(left, right, entry => entry.amount.price.units)
   permutation_sum(left, right, entry => entry.amount.hours.units)
@@ -121,6 +126,9 @@ fn sort_key(entry: Entry) -> ((Text, Text), Int, Int) {
 fn pair_up(removed: [Entry], added: [Entry]) -> List<Change> {
   claim old_sides(result) == removed and new_sides(result) == added
   claim result.size <= removed.size + added.size
+  claim every change in result {
+    if change is :changed(was, now) { was.subject == now.subject }
+  }
 
   var changes = List<Change>(), i = 0, j = 0
   while i < removed.size or j < added.size {

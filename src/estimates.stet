@@ -65,4 +65,8 @@ pub fn Estimate.total(self) -> Amount {
   total
 }
 
-pub fn Estimate.entries(self) -> List<Entry> { @lines.map(line => line.entry) }
+pub fn Estimate.entries(self) -> List<Entry> {
+  claim result.size == @lines.size and every at, line in @lines { result[at] == line.entry }
+
+  @lines.map(line => line.entry)
+}
