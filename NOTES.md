@@ -26,3 +26,26 @@
    between the lines does.
 5. The listed changes add up to the difference in totals, to the cent.
 6. A line that can't be understood is reported, and never skipped or rounded.
+
+## Other rules
+
+- The files must all name the same estimate, ignoring case, and have different supplement numbers.
+  The numbers may have gaps.
+- A pair may be declared again, either way around, with the same hours. Different hours make the
+  file malformed, and so does an overlap of zero hours or of a panel with itself.
+- An overlap may name a panel that has no lines.
+- Line numbers mean nothing, and may repeat. Messages cite a line's position in its file.
+- A line may be repeated, and each copy is billed. A line of work may have a negative price, as a
+  credit, but not negative hours.
+- A line is "changed" if its panel and operation stay the same. Going from repair to replace is a
+  removal and an addition. If several lines for the same work differ, they're paired in order of
+  hours and then price.
+- Changes are listed by panel and then operation, with panels in lower case.
+- Overlaps that are newly declared, altered or dropped are noted below the changes. They have no
+  effect on totals.
+- With three or more revisions, the report ends with the overall difference from first to last.
+- The problems of all the files are shown together, and the exit code is 2 if any is malformed. A
+  file that can't be read stops the run first.
+- A control character other than a tab makes a file malformed, even in a comment.
+- An estimate's prices, without their signs, may add up to at most 10^16, and so may its hours. That
+  keeps every total and difference within 64 bits.
