@@ -74,7 +74,10 @@ fn read_entry(text: Str) -> Entry {
 
 fn columns(text: Str) -> List<Str> { text.split('|').map(column => unicode.trim(column)) }
 
-// `D.read` also takes an exponent, which would let 1e3 pass for a small price.
+// `D.read` is too lenient by itself. It takes an exponent, which would let 1e3 pass for a small
+// price, and extra zeros, which would turn 1.500, written for fifteen hundred, into 1.50.
 fn read_decimal<D: Decimal>(text: Str) -> D? {
+  (_, fraction) = text.cut('.')
+  if fraction is some(digits) and digits.size > D.places { return none }
   if text.has('e') or text.has('E') { none } else { D.read(text) }
 }

@@ -56,6 +56,39 @@ expect read(
   "1 | hood | paint | 1 | {each("", "-", ".", "9.999", "1E3", "1,240", "$5", "5 # a")}"
 ) fails :bad_price
 
+test "a third decimal place is refused, even if it's zero" {
+  number = each("1.500", "1.000", ".250", "1.5000", "1.505")
+  expect read("1 | hood | paint | 1 | {number}") fails :bad_price
+  expect read("1 | hood | paint | {number} | 1") fails :bad_hours
+  expect read("1 | hood + roof | deduct | -1 | -{number}") fails :bad_price
+  expect read("1 | hood + roof | deduct | -{number} | -1") fails :bad_hours
+  expect read("overlap hood + roof | {number}") fails :bad_hours
+}
+
+// The cents that a price stands for, or none if README.md's syntax doesn't allow it.
+fn plain_cents(typed: Str) -> Int? {
+  unsigned = if typed.starts_with("-") or typed.starts_with("+") { typed[1..] } else { typed }
+  (whole, after_point) = unsigned.cut('.')
+  fraction = after_point else ""
+  digits = "{whole}{fraction}"
+  if digits.is_empty() or fraction.size > 2 or not digits.bytes.all(byte => byte.is_digit()) {
+    return none
+  }
+
+  cents = try "{whole}{fraction.pad_end(2, '0')}".to_int()
+  if typed.starts_with("-") { -cents } else { cents }
+}
+
+test "every short price is read exactly, or refused" {
+  var prices: List<Text> = [""]
+  for _ in 0..5 {
+    prices = prices.flat_map(start => ["0", "5", ".", "-", "+", "e", ","].map(c => "{start}{c}"))
+    for typed in prices {
+      expect read_decimal<Money>(typed)?.units == plain_cents(typed)
+    }
+  }
+}
+
 expect read("1 | hood | paint | 1 | 99999999999999999999") fails :bad_price
 expect read("1 | hood | paint | -0.4 | 1") fails :negative_hours
 expect read("1 | hood + roof | deduct | {each("0.4 | -1", "-0.4 | 1")}") fails :positive_deduction
