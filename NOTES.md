@@ -40,7 +40,10 @@
 - A line is "changed" if its panel and operation stay the same. Going from repair to replace is a
   removal and an addition. If several lines for the same work differ, they're paired in order of
   hours and then price.
-- Changes are listed by panel and then operation, with panels in lower case.
+- Changes are listed by panel, ignoring its spaces, and then by operation.
+- Spacing never tells two panels apart, even between digits: `clip 1-2` is `clip 12`.
+- A panel is shown in lower case. If a file spaces its name in several ways, the one with the most
+  words is shown. A removed line is spelled as in the earlier revision, and others as in the later.
 - Overlaps that are newly declared, altered or dropped are noted below the changes. They have no
   effect on totals.
 - With three or more revisions, the report ends with the overall difference from first to last.

@@ -67,7 +67,8 @@ The file is UTF-8, and its lines may come in any order.
   `supply`. The price is for the whole line, labor and parts together.
 - `NUMBER | PANEL + PANEL | deduct | -HOURS | -PRICE` is an overlap's deduction.
 - Hours and prices have at most two decimal places, and no commas or currency sign.
-- Case and spacing don't matter in a panel's name, and `Left-Fender` is `left fender`.
+- Case and spacing don't matter in a panel's name, so `Left-Fender` and `leftfender` are both
+  `left fender`.
 
 **The overlap rules.** When both panels of a declared overlap are painted, each has one paint line,
 and there's exactly one deduction. It has the declared hours, and takes something off the price,

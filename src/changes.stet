@@ -116,7 +116,15 @@ fn unmatched(entries: [Entry], others: [Entry]) -> List<Entry> {
   left
 }
 
-fn subject_key(subject: Subject) -> (Text, Text) { (subject.place(), subject.action()) }
+// Two revisions may spell a panel differently, so the order doesn't depend on either's spelling.
+fn subject_key(subject: Subject) -> (Text, Text) {
+  place = match subject {
+    :work(panel, _) => Text(panel)
+    :deduction(pair) => "{pair.first} + {pair.second}"
+  }
+
+  (place, subject.action())
+}
 
 fn sort_key(entry: Entry) -> ((Text, Text), Int, Int) {
   (subject_key(entry.subject), entry.amount.hours.units, entry.amount.price.units)

@@ -1,3 +1,4 @@
+import ./panels { Spellings }
 import ./parser
 
 // Each line is given without its number.
@@ -16,7 +17,7 @@ fn listed(before: [Str], after: [Str]) -> List<Text> {
     }
 
     effect = change.effect()
-    "{kind} {entry.subject.place()} {entry.subject.action()} {effect.hours} {effect.price}"
+    "{kind} {entry.subject.place(Spellings.new())} {entry.subject.action()} {effect.hours} {effect.price}"
   })
 }
 
@@ -27,6 +28,7 @@ const clip = "clip | supply | 0 | 1.25"
 expect listed([], []).is_empty()
 expect listed([hood, clip, roof, clip], [clip, clip, roof, hood]).is_empty()
 expect listed([hood], ["HOOD | Repair | 2.00 | 124.0"]).is_empty()
+expect listed(["left fender | repair | 2 | 124"], ["LeftFender | repair | 2 | 124"]).is_empty()
 expect listed(["a + b | deduct | -1 | -62"], ["b + a | deduct | -1 | -62"]).is_empty()
 
 expect listed([roof], [hood])

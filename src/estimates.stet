@@ -1,5 +1,5 @@
 // One revision of an estimate.
-import ./panels { Pair, Panel }
+import ./panels { Pair, Panel, Spellings }
 
 pub type Hours = Decimal(2)
 pub type Money = Decimal(2)
@@ -22,10 +22,10 @@ pub type Operation = repair | replace | paint | blend | refit | align | inspect 
 pub type Subject = work(Panel, Operation) | deduction(Pair)
 
 // The panel or the pair, as an estimate would write it.
-pub fn Subject.place(self) -> Text {
+pub fn Subject.place(self, spellings: Spellings) -> Text {
   match self {
-    :work(panel, _) => Text(panel)
-    :deduction(pair) => "{pair}"
+    :work(panel, _) => spellings.of(panel)
+    :deduction(pair) => spellings.of_pair(pair)
   }
 }
 
@@ -37,8 +37,8 @@ pub fn Subject.action(self) -> Str {
   }
 }
 
-// All that a line means. It leaves out the line's number and position, so nothing that compares
-// entries can depend on those.
+// All that a line means. It leaves out the line's number, its position and its spelling, so nothing
+// that compares entries can depend on those.
 pub data Entry { subject: Subject, amount: Amount }
 
 // Where something is written, for messages to cite. Lines of the file are counted from 1.
@@ -54,6 +54,7 @@ pub data Estimate {
   supplement: Int,  // The original estimate is supplement 0.
   overlaps: Map<Pair, Overlap>,
   lines: List<Line>,
+  spellings: Spellings,
 }
 
 pub fn Estimate.total(self) -> Amount {

@@ -86,7 +86,7 @@ fn unsettled_overlaps(estimate: Estimate) -> List<Problem> {
     deductions = group(groups, :deduction(pair))
     if find_fault(first, second, deductions, overlap) is some(fault) {
       problems.push(Problem {
-        message: fault.describe(pair, overlap),
+        message: fault.describe(estimate.spellings.of_pair(pair), overlap),
         sources: [overlap.source] + (first + second + deductions).map(line => line.source),
       })
     }
@@ -119,7 +119,7 @@ fn find_fault(first: [Line], second: [Line], deductions: [Line], overlap: Overla
   if are_both_charged and deducted.price >= 0 { :no_credit } else { none }
 }
 
-fn Fault.describe(self, pair: Pair, overlap: Overlap) -> Text {
+fn Fault.describe(self, pair: Str, overlap: Overlap) -> Text {
   billed_twice = "shared paint labor on {pair} is billed twice"
   match self {
     :not_deducted => "{billed_twice}: {overlap.hours} hours must be deducted"
@@ -138,7 +138,7 @@ fn undeclared_deductions(estimate: Estimate) -> List<Problem> {
   for line in estimate.lines {
     if line.entry.subject is :deduction(pair) and not estimate.overlaps.has(pair) {
       problems.push(Problem {
-        message: "the overlap {pair} is deducted, but isn't declared",
+        message: "the overlap {estimate.spellings.of_pair(pair)} is deducted, but isn't declared",
         sources: [line.source],
       })
     }

@@ -58,3 +58,12 @@ test "a panel with two neighbors needs a deduction for each" {
 
   expect verdict(lines + ["6 | door + hood | deduct | -0.2 | -12.40"]).is_empty()
 }
+
+test "leaving a space out of a name doesn't dodge the deduction" {
+  lines = ["overlap hood + left fender | 0.3", hood, "2 | leftfender | paint | 2.2 | 136.40"]
+  expect verdict(lines) == [
+    "shared paint labor on hood + left fender is billed twice: 0.30 hours must be deducted [4, 5, 6]",
+  ]
+
+  expect verdict(lines + ["3 | LeftFender + hood | deduct | -0.3 | -18.60"]).is_empty()
+}

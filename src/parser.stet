@@ -1,6 +1,6 @@
 // Reads a whole estimate from the text of its file.
 import ./estimates { Entry, Estimate, Hours, Line, Overlap, Source }
-import ./panels { Pair }
+import ./panels { Pair, Spellings }
 import ./problems { Problem }
 import ./statements
 
@@ -16,6 +16,7 @@ type Draft {
   supplements: List<(Int, Source)> = [],
   overlaps: Map<Pair, Overlap> = Map(),
   lines: List<Line> = [],
+  spellings: Spellings = Spellings.new(),
   problems: List<Problem> = [],
 }
 
@@ -26,7 +27,7 @@ pub fn parse(text: Str) -> Estimate {
     draft.add(line, Source { line_number: index + 1, text: line.trim() })
   }
 
-  Draft { names, supplements, overlaps, lines, problems: found } = take draft
+  Draft { names, supplements, overlaps, lines, spellings, problems: found } = take draft
   var problems = found
   name = only("estimate NAME", names, edit problems)
   supplement = only("supplement NUMBER", supplements, edit problems)
@@ -35,7 +36,7 @@ pub fn parse(text: Str) -> Estimate {
   }
 
   if problems.is_empty() and name is some(known_name) and supplement is some(number) {
-    return Estimate { name: known_name, supplement: number, overlaps, lines }
+    return Estimate { name: known_name, supplement: number, overlaps, lines, spellings }
   }
 
   fail Malformed { problems }
@@ -51,8 +52,14 @@ fn Draft.add(edit self, line: Str, take source: Source) {
     :blank => {}
     :name(name) => @names.push((name, source))
     :supplement(number) => @supplements.push((number, source))
-    :overlap(pair, hours) => @declare(pair, Overlap { hours, source })
-    :entry(entry) => @lines.push(Line { entry, source })
+    :overlap(pair, hours, panel_names) => {
+      for name in panel_names { @spellings.note(name) }
+      @declare(pair, Overlap { hours, source })
+    }
+    :entry(entry, panel_names) => {
+      for name in panel_names { @spellings.note(name) }
+      @lines.push(Line { entry, source })
+    }
   }
 }
 
@@ -61,7 +68,7 @@ fn Draft.declare(edit self, pair: Pair, overlap: Overlap) {
   first = @overlaps.get_or_insert(pair, overlap)
   if first.hours != overlap.hours {
     @problems.push(Problem {
-      message: "the overlap {pair} is declared with different hours",
+      message: "the overlap {@spellings.of_pair(pair)} is declared with different hours",
       sources: [first.source, overlap.source],
     })
   }

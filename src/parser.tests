@@ -24,7 +24,9 @@ test "a whole estimate is read, with any line ending" {
 
   estimate = parse(lines.join(each("\n", "\r\n")))
   expect (estimate.name, estimate.supplement) == ("CLM-1", 2)
-  expect estimate.overlaps.map((pair, overlap) => "{pair} {overlap.hours}") == ["hood + roof 0.40"]
+  expect estimate.overlaps.map(
+    (pair, overlap) => "{estimate.spellings.of_pair(pair)} {overlap.hours}"
+  ) == ["hood + roof 0.40"]
   expect estimate.lines.map(line => line.source.line_number) == [6, 7, 8]
   expect estimate.total() == Amount { hours: 5.4, price: 334.80 }
 }

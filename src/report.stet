@@ -3,7 +3,7 @@ import unicode
 import ./changes { Change }
 import ./estimates { Amount, Estimate }
 import ./overlaps { Accepted }
-import ./panels { Pair }
+import ./panels { Pair, Spellings }
 
 // Compares each revision with the one before it.
 pub fn render(revisions: [Accepted]) -> Text {
@@ -30,7 +30,12 @@ pub fn render(revisions: [Accepted]) -> Text {
 
 fn comparison(before: Estimate, after: Estimate) -> Text {
   listed = changes.between(before, after)
-  body = if listed.is_empty() { "No lines changed.\n" } else { change_table(listed) }
+  body = if listed.is_empty() {
+    "No lines changed.\n"
+  } else {
+    change_table(listed, before.spellings, after.spellings)
+  }
+
   totals = unicode.format_table(
     [
       ["", "Hours", "Price"],
@@ -55,39 +60,41 @@ fn overlap_notes(before: Estimate, after: Estimate) -> List<Text> {
 
   var notes = List<(Pair, Text)>()
   for pair, overlap in after.overlaps {
+    earlier = before.overlaps.get(pair)?.hours
+    if earlier == overlap.hours { continue }
     hours = plain(overlap.hours)
-    match before.overlaps.get(pair) {
-      none => notes.push((pair, "is now declared, at {hours} hours"))
-      some(earlier) => if earlier.hours != overlap.hours {
-        notes.push((pair, "is now {hours} hours, and was {plain(earlier.hours)}"))
-      }
+    news = match earlier {
+      none => "is now declared, at {hours} hours"
+      some(was) => "is now {hours} hours, and was {plain(was)}"
     }
+
+    notes.push((pair, "{after.spellings.of_pair(pair)} {news}"))
   }
 
   for pair, _ in before.overlaps {
     if after.overlaps.has(pair) { continue }
     is_painted = painted.has(pair.first) and painted.has(pair.second)
     warning = if is_painted { ", THOUGH BOTH PANELS ARE PAINTED" } else { "" }
-    notes.push((pair, "is no longer declared{warning}"))
+    notes.push((pair, "{before.spellings.of_pair(pair)} is no longer declared{warning}"))
   }
 
-  notes.sorted().map(((pair, note)) => "The overlap {pair} {note}.")
+  notes.sorted().map(((_, note)) => "The overlap {note}.")
 }
 
-fn change_table(listed: [Change]) -> Text {
+fn change_table(listed: [Change], earlier: Spellings, later: Spellings) -> Text {
   var rows: List<List<Text>> = [["Change", "Panel", "Operation", "Hours", "Price"]]
-  for change in listed { rows.push(change_row(change)) }
+  for change in listed { rows.push(change_row(change, earlier, later)) }
   unicode.format_table(rows, [:left, :left, :left, :right, :right])
 }
 
-fn change_row(change: Change) -> List<Text> {
-  (kind, subject) = match change {
-    :added(entry) => ("added", entry.subject)
-    :removed(entry) => ("removed", entry.subject)
-    :changed(_, entry) => ("changed", entry.subject)
+fn change_row(change: Change, earlier: Spellings, later: Spellings) -> List<Text> {
+  (kind, place, action) = match change {
+    :added(entry) => ("added", entry.subject.place(later), entry.subject.action())
+    :removed(entry) => ("removed", entry.subject.place(earlier), entry.subject.action())
+    :changed(_, entry) => ("changed", entry.subject.place(later), entry.subject.action())
   }
 
-  var row: List<Text> = [kind, subject.place(), subject.action()]
+  var row: List<Text> = [kind, place, action]
   row.append(signed_cells(change.effect()))
   if change is :changed(before, after) {
     row.push("was {in_words(before.amount)}; now {in_words(after.amount)}")

@@ -90,3 +90,26 @@ test "dropping an overlap along with its deduction gets a warning" {
   expect render([before, revision(2, paint)])
     .contains("The overlap a + b is no longer declared, THOUGH BOTH PANELS ARE PAINTED.\n")
 }
+
+test "a panel is spelled as in the revision that has the line or the overlap" {
+  before = revision(1, [
+    "overlap a pillar + roof | 0.4",
+    "1 | a pillar | repair | 1 | 62",
+    "2 | leftfender | repair | 1 | 62",
+  ])
+
+  after = revision(2, [
+    "overlap hood + leftfender | 0.4",
+    "1 | abs module | replace | 1 | 62",
+    "2 | Left Fender | repair | 1 | 63",
+  ])
+
+  expect render([before, after]).contains("""
+    added    abs module   replace    +1.00  +62.00
+    removed  a pillar     repair     -1.00  -62.00
+    changed  left fender  repair      0.00   +1.00  was 1.00 hours, 62.00; now 1.00 hours, 63.00
+
+    The overlap a pillar + roof is no longer declared.
+    The overlap hood + left fender is now declared, at 0.40 hours.
+    """)
+}

@@ -1,9 +1,14 @@
 // Reads one line of an estimate's file. README.md describes the syntax.
 import unicode
 import ./estimates { Amount, Entry, Hours, Money, Operation }
-import ./panels { Pair, Panel }
+import ./panels { Name, Pair }
 
-pub type Statement = blank | name(Text) | supplement(Int) | overlap(Pair, Hours) | entry(Entry)
+pub type Statement =
+  | blank
+  | name(Text)
+  | supplement(Int)
+  | overlap(Pair, Hours, panel_names: List<Name>)
+  | entry(Entry, panel_names: List<Name>)
 
 pub table Mistake    | message: Str {
   control_character  | "the line has a control character"
@@ -25,13 +30,11 @@ pub table Mistake    | message: Str {
 pub fn read(line: Str) -> Statement {
   // This covers comments too, where a stray line break could make an editor show a line that this
   // program never sees.
-  if line.char_list().any(c => c != '\t' and c.is_unsafe_to_print()) {
-    fail Mistake.control_character
-  }
+  if line.chars.any(c => c != '\t' and c.is_unsafe_to_print()) { fail Mistake.control_character }
 
   text = unicode.trim(line)
   if text.is_empty() or text.starts_with("#") { return :blank }
-  if text[0].is_digit() { return :entry(read_entry(text)) }
+  if text[0].is_digit() { return read_entry(text) }
 
   (keyword, after) = unicode.split_prefix_where(text, c => not c.is_space())
   rest = unicode.trim(after)
@@ -47,13 +50,13 @@ fn read_supplement(text: Str) -> Int? { Int.of(try text.parse_digits(10)) }
 
 fn read_overlap(text: Str) -> Statement {
   [pair_text, hours_text] = columns(text) else fail Mistake.bad_overlap
-  pair = Pair.read(pair_text) else fail Mistake.bad_pair
+  (pair, names) = read_pair(pair_text) else fail Mistake.bad_pair
   hours = read_decimal<Hours>(hours_text) else fail Mistake.bad_hours
   if hours <= 0 { fail Mistake.empty_overlap }
-  :overlap(pair, hours)
+  :overlap(pair, hours, names)
 }
 
-fn read_entry(text: Str) -> Entry {
+fn read_entry(text: Str) -> Statement {
   [number, place, action, hours_text, price_text] = columns(text) else fail Mistake.bad_entry
   if not number.bytes.all(byte => byte.is_digit()) { fail Mistake.bad_entry }
   hours = read_decimal<Hours>(hours_text) else fail Mistake.bad_hours
@@ -61,15 +64,23 @@ fn read_entry(text: Str) -> Entry {
   amount = Amount { hours, price }
 
   if action.equals_no_case_ascii("deduct") {
-    pair = Pair.read(place) else fail Mistake.bad_pair
+    (pair, names) = read_pair(place) else fail Mistake.bad_pair
     if hours > 0 or price > 0 { fail Mistake.positive_deduction }
-    return Entry { subject: :deduction(pair), amount }
+    return :entry(Entry { subject: :deduction(pair), amount }, names)
   }
 
   operation = Operation.from_name(action.lower_ascii()) else fail Mistake.unknown_operation
-  panel = Panel.read(place) else fail Mistake.bad_panel
+  name = Name.read(place) else fail Mistake.bad_panel
   if hours < 0 { fail Mistake.negative_hours }
-  Entry { subject: :work(panel, operation), amount }
+  :entry(Entry { subject: :work(name.panel, operation), amount }, [name])
+}
+
+// Reads two names that are joined by +, as in "hood + left fender".
+fn read_pair(text: Str) -> (Pair, List<Name>)? {
+  (before, after) = text.cut('+')
+  a = try Name.read(before)
+  b = try Name.read(try after)
+  (try Pair.of(a.panel, b.panel), [a, b])
 }
 
 fn columns(text: Str) -> List<Str> { text.split('|').map(column => unicode.trim(column)) }

@@ -1,27 +1,49 @@
-fn pair(text: Str) -> Pair { Pair.read(text) else panic("that's a pair") }
+import ./panels { Panel }
+
+fn pair(text: Str) -> Pair { (read_pair(text) else panic("that's a pair")).0 }
+
+fn names(words: [Str]) -> List<Name> {
+  words.map(word => Name { panel: Panel(word), spelling: word })
+}
+
+test "a pair is the same either way around" {
+  both = pair(each("hood + roof", "Roof+Hood"))
+  expect (both.first, both.second) == (Panel("hood"), Panel("roof"))
+}
+
+expect read_pair(
+  each("hood", "hood +", "+ hood", "hood + HOOD", "hood + ho od", "hood + roof + door")
+) is none
 
 expect read(each("", " \t", "# 1 | hood | paint | 1 | 1", "  #")) == :blank
 expect read("Estimate  RO #88 ") == :name("RO #88")
 expect read("supplement\t12") == :supplement(12)
-expect read("overlap Roof + hood | 0.4") == :overlap(pair("hood + roof"), 0.4)
 
-expect read(" 7 | Hood | PAINT | 2.8 | 173.60") == :entry(Entry {
-  subject: :work(Panel("hood"), :paint),
-  amount: Amount { hours: 2.8, price: 173.60 },
-})
+expect read("overlap Roof + hood | 0.4")
+  == :overlap(pair("hood + roof"), 0.4, names(["roof", "hood"]))
 
-expect read("8|roof+hood|deduct|-.4|-24.8") == :entry(Entry {
-  subject: :deduction(pair("hood + roof")),
-  amount: Amount { hours: -0.4, price: -24.80 },
-})
+expect read(" 7 | Hood | PAINT | 2.8 | 173.60")
+  == :entry(
+    Entry { subject: :work(Panel("hood"), :paint), amount: Amount { hours: 2.8, price: 173.60 } },
+    names(["hood"]),
+  )
+
+expect read("8|roof+hood|deduct|-.4|-24.8")
+  == :entry(
+    Entry {
+      subject: :deduction(pair("hood + roof")),
+      amount: Amount { hours: -0.4, price: -24.80 },
+    },
+    names(["roof", "hood"]),
+  )
 
 test "a line may be a credit" {
-  expect read("9 | tire | supply | 0 | -30") is :entry(entry) and entry.amount.price == -30
+  expect read("9 | tire | supply | 0 | -30") is :entry(entry, _) and entry.amount.price == -30
 }
 
 test "every operation is read, and is named in the message for an unknown one" {
   operation = each(Operation.all)
-  expect read("1 | hood | {operation.name} | 1 | 1") is :entry(entry)
+  expect read("1 | hood | {operation.name} | 1 | 1") is :entry(entry, _)
     and entry.subject == :work(Panel("hood"), operation)
   expect Mistake.unknown_operation.message.replace(",", "").words().has(operation.name)
 }
