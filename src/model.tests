@@ -1,6 +1,6 @@
 // Generated estimates go in as text, and the report and messages are read back as text. What's
 // expected is worked out from the spec's words, with none of the program's helpers.
-import random
+import ./helpers { amounts, decimal, shuffled }
 import ./report
 import ./revisions { File }
 
@@ -11,14 +11,6 @@ type Tenths = Int where 0 <= it <= 2
 type Cents = Int where -200_000 <= it <= 200_000
 
 data Work { part: Part, action: Action, tenths: Tenths, cents: Cents }
-
-fn decimal(hundredths: Int) -> Text {
-  "{if hundredths < 0 { "-" } else { "" }}{hundredths.abs() / 100}.{(hundredths.abs() % 100).zero_pad(2)}"
-}
-
-fn hundredths(printed: Str) -> Int {
-  printed.replace(",", "").replace(".", "").to_int() else panic("{printed} isn't a number")
-}
 
 fn file(supplement: Int, work: [Work], first_number: Int = 1) -> File {
   var text = "estimate A\nsupplement {supplement}\n"
@@ -31,20 +23,6 @@ fn file(supplement: Int, work: [Work], first_number: Int = 1) -> File {
 }
 
 fn printed(before: File, after: File) -> Text { report.render(revisions.review([before, after])) }
-
-fn shuffled(work: [Work], seed: u32) -> List<Work> {
-  var rng = random.new(seed), result = copy work
-  rng.shuffle(edit result)
-  result
-}
-
-// The hours and price, in hundredths, on each row that starts with one of `labels`.
-fn amounts(text: Str, labels: [Str]) -> List<(Int, Int)> {
-  text.lines().filter(row => labels.any(label => row.starts_with(label))).map(row => {
-    numbers = row.words().filter(word => word.has('.'))
-    (hundredths(numbers[0]), hundredths(numbers[1]))
-  })
-}
 
 fn total(work: [Work]) -> (Int, Int) {
   (work.sum(line => line.tenths * 10), work.sum(line => line.cents))

@@ -1,0 +1,54 @@
+// For the tests that write estimates and read reports as text. None of this uses the program's
+// code.
+import random
+
+// With few panels, lines often repeat or name the same ones. They're in alphabetical order.
+pub table Part | spelling: Str {
+  door         | "door"
+  hood         | "hood"
+  left_fender  | "left fender"
+}
+
+pub table Neighbors | first: Part | second: Part {
+  door_hood         | :door       | :hood
+  door_fender       | :door       | :left_fender
+  hood_fender       | :hood       | :left_fender
+}
+
+// One of the ways to write a panel's name.
+pub fn Part.typed(self, edit rng: random.Rng) -> Text {
+  match rng.below(4) {
+    0 => @spelling
+    1 => @spelling.upper_ascii().replace(" ", "-")
+    2 => @spelling.replace(" ", "")
+    else => " {@spelling.replace(" ", " \t")}"
+  }
+}
+
+pub fn Neighbors.typed(self, is_turned: Bool, edit rng: random.Rng) -> Text {
+  a = @first.typed(edit rng)
+  b = @second.typed(edit rng)
+  if is_turned { "{b} + {a}" } else { "{a} + {b}" }
+}
+
+pub fn decimal(hundredths: Int) -> Text {
+  "{if hundredths < 0 { "-" } else { "" }}{hundredths.abs() / 100}.{(hundredths.abs() % 100).zero_pad(2)}"
+}
+
+fn hundredths(printed: Str) -> Int {
+  printed.replace(",", "").replace(".", "").to_int() else panic("{printed} isn't a number")
+}
+
+// The hours and price, in hundredths, on each row that starts with one of `labels`.
+pub fn amounts(text: Str, labels: [Str]) -> List<(Int, Int)> {
+  text.lines().filter(row => labels.any(label => row.starts_with(label))).map(row => {
+    numbers = row.words().filter(word => word.has('.'))
+    (hundredths(numbers[0]), hundredths(numbers[1]))
+  })
+}
+
+pub fn shuffled<T: Copy>(items: [T], seed: u32) -> List<T> {
+  var rng = random.new(seed), result = copy items
+  rng.shuffle(edit result)
+  result
+}
