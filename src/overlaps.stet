@@ -1,5 +1,5 @@
 // The rule that paint labor shared by two panels is billed only once.
-import ./estimates { Estimate, Line, Overlap, Subject }
+import ./estimates { Estimate, Line, Overlap, Source, Subject }
 import ./panels { Pair, Panel }
 import ./problems { Problem }
 
@@ -31,15 +31,17 @@ spec fn is_settled(first: [Line], second: [Line], deductions: [Line], overlap: O
       or second[0].entry.amount.price <= 0)
 }
 
+spec fn settles(estimate: Estimate, pair: Pair, overlap: Overlap) -> Bool {
+  is_settled(
+    paint_lines(estimate, pair.first),
+    paint_lines(estimate, pair.second),
+    lines_for(estimate, :deduction(pair)),
+    overlap,
+  )
+}
+
 spec fn settles_every_overlap(estimate: Estimate) -> Bool {
-  every pair, overlap in estimate.overlaps {
-    is_settled(
-      paint_lines(estimate, pair.first),
-      paint_lines(estimate, pair.second),
-      lines_for(estimate, :deduction(pair)),
-      overlap,
-    )
-  }
+  every pair, overlap in estimate.overlaps { settles(estimate, pair, overlap) }
 }
 
 spec fn declares_every_deduction(estimate: Estimate) -> Bool {
@@ -52,9 +54,38 @@ spec fn follows_the_rules(estimate: Estimate) -> Bool {
   settles_every_overlap(estimate) and declares_every_deduction(estimate)
 }
 
+// An overlap's declaration, the paint lines of its two panels, and its deductions.
+spec fn evidence(estimate: Estimate, pair: Pair, overlap: Overlap) -> [Source] {
+  lines = paint_lines(estimate, pair.first)
+    + paint_lines(estimate, pair.second)
+    + lines_for(estimate, :deduction(pair))
+  [overlap.source] + lines.map(line => line.source)
+}
+
+spec fn overlap_citations(estimate: Estimate, declared: [MapEntry<Pair, Overlap>]) -> [[Source]] {
+  declared
+    .filter(each => not settles(estimate, each.key, each.value))
+    .map(each => evidence(estimate, each.key, each.value))
+}
+
+spec fn deduction_citations(estimate: Estimate) -> [[Source]] {
+  estimate.lines
+    .filter(line => line.entry.subject is :deduction(pair) and not estimate.overlaps.has(pair))
+    .map(line => [line.source])
+}
+
+spec fn citations(problems: [Problem]) -> [[Source]] { problems.map(problem => problem.sources) }
+
 pub fn accept(take estimate: Estimate) -> Accepted {
   claim succeeds == follows_the_rules(old estimate)
   claim if succeeds { identical(result.estimate, old estimate) }
+
+  // There's one problem for each overlap that isn't settled, which cites just its evidence, and one
+  // for each deduction that isn't declared, which cites just that line.
+  claim if fails Rejected(rejected) {
+    citations(rejected.problems)
+      == overlap_citations(estimate, estimate.overlaps.entry_list()) + deduction_citations(estimate)
+  }
 
   problems = unsettled_overlaps(estimate) + undeclared_deductions(estimate)
   if not problems.is_empty() { fail Rejected { problems } }
@@ -75,15 +106,48 @@ pub proof fn shared_labor_is_billed_once(revision: Accepted, a: Panel, b: Panel,
   }
 }
 
+// The harm: a revision paints both panels and deducts nothing, and I'm not shown where.
+pub proof fn double_billing_is_cited(estimate: Estimate, a: Line, b: Line, pair: Pair) {
+  require estimate.overlaps.has(pair), estimate.lines.has(a), estimate.lines.has(b)
+  require a.entry.subject == :work(pair.first, :paint),
+    b.entry.subject == :work(pair.second, :paint)
+  require every line in estimate.lines { line.entry.subject != :deduction(pair) }
+
+  claim accept(estimate) fails Rejected(rejected) and any problem in rejected.problems {
+    problem.sources.has(a.source)
+      and problem.sources.has(b.source)
+      and problem.sources.has(estimate.overlaps[pair].source)
+  }
+
+  spec overlap = estimate.overlaps[pair]
+  spec cited = evidence(estimate, pair, overlap)
+  prove paint_lines(estimate, pair.first).has(a) and paint_lines(estimate, pair.second).has(b)
+  prove not settles(estimate, pair, overlap)
+  prove cited.has(a.source) and cited.has(b.source) and cited.has(overlap.source)
+  prove estimate.overlaps.entry_list().has(MapEntry { key: pair, value: overlap })
+  prove overlap_citations(estimate, estimate.overlaps.entry_list()).has(cited)
+  prove if accept(estimate) fails Rejected(rejected) { citations(rejected.problems).has(cited) }
+}
+
 fn unsettled_overlaps(estimate: Estimate) -> List<Problem> {
   claim result.is_empty() == settles_every_overlap(estimate)
+  claim citations(result) == overlap_citations(estimate, estimate.overlaps.entry_list())
 
   groups = estimate.lines.group_by(line => line.entry.subject)
   var problems = List<Problem>()
-  for pair, overlap in estimate.overlaps {
+  declared = estimate.overlaps.entry_list()
+  for at, declaration in declared {
+    invariant citations(problems) == overlap_citations(estimate, declared[..at])
+    invariant problems.is_empty()
+      == every each in declared[..at] { settles(estimate, each.key, each.value) }
+
+    (pair, overlap) = (declaration.key, declaration.value)
     first = group(groups, :work(pair.first, :paint))
     second = group(groups, :work(pair.second, :paint))
     deductions = group(groups, :deduction(pair))
+    prove first == paint_lines(estimate, pair.first)
+    prove second == paint_lines(estimate, pair.second)
+    prove deductions == lines_for(estimate, :deduction(pair))
     if find_fault(first, second, deductions, overlap) is some(fault) {
       problems.push(Problem {
         message: fault.describe(estimate.spellings.of_pair(pair), overlap),
@@ -133,6 +197,7 @@ fn Fault.describe(self, pair: Str, overlap: Overlap) -> Text {
 
 fn undeclared_deductions(estimate: Estimate) -> List<Problem> {
   claim result.is_empty() == declares_every_deduction(estimate)
+  claim citations(result) == deduction_citations(estimate)
 
   var problems = List<Problem>()
   for line in estimate.lines {
