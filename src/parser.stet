@@ -2,7 +2,7 @@
 import ./estimates { Entry, Estimate, Hours, Line, Overlap, Source }
 import ./panels { Pair, Spellings }
 import ./problems { Problem }
-import ./statements
+import ./statements { Statement }
 
 pub data Malformed { problems: List<Problem> }
 
@@ -20,10 +20,49 @@ type Draft {
   problems: List<Problem> = [],
 }
 
+// What a line says, or none if it can't be understood.
+spec fn meaning(line: Str) -> Statement? {
+  statements.read(line) catch _ { none }
+}
+
+// Each line of work or deduction among the first `count` of a file's lines, with its position.
+spec fn billed_in(file: [Str], count: Int) -> [(Entry, Int)] {
+  require 0 <= count <= file.size
+
+  range_list(0, count).filter_map(at => {
+    if meaning(file[at]) is some(:entry(entry, _)) { some((entry, at + 1)) } else { none }
+  })
+}
+
+spec fn positioned(lines: [Line]) -> [(Entry, Int)] {
+  lines.map(line => (line.entry, line.source.line_number))
+}
+
+// The source has the position and the text of a line of the file.
+spec fn quotes(source: Source, file: [Str]) -> Bool {
+  1 <= source.line_number <= file.size and source.text == file[source.line_number - 1].trim()
+}
+
 // Fails with every problem in the text, and not just the first.
 pub fn parse(text: Str) -> Estimate {
+  spec file = text.lines()
+  claim if succeeds { positioned(result.lines) == billed_in(file, file.size) }
+  claim if succeeds {
+    every line in result.lines { quotes(line.source, file) }
+  }
+
+  claim if succeeds {
+    every line in file { meaning(line) is not none }
+  }
+
   var draft = Draft {}
   for index, line in text.lines() {
+    invariant positioned(draft.lines) == billed_in(file, index)
+    invariant every kept in draft.lines { quotes(kept.source, file) }
+    invariant if draft.problems.is_empty() {
+      every done in file[..index] { meaning(done) is not none }
+    }
+
     draft.add(line, Source { line_number: index + 1, text: line.trim() })
   }
 
