@@ -43,6 +43,33 @@ spec fn quotes(source: Source, file: [Str]) -> Bool {
   1 <= source.line_number <= file.size and source.text == file[source.line_number - 1].trim()
 }
 
+spec fn declares(line: Str, pair: Pair, hours: Hours) -> Bool {
+  meaning(line) is some(:overlap(named, given, _)) and named == pair and given == hours
+}
+
+spec fn has_declaration(overlaps: Map<Pair, Overlap>, line: Str) -> Bool {
+  if meaning(line) is some(:overlap(pair, hours, _)) { overlaps.get(pair)?.hours == hours }
+}
+
+spec fn are_declared_in(overlaps: Map<Pair, Overlap>, file: [Str]) -> Bool {
+  every pair, overlap in overlaps {
+    quotes(overlap.source, file)
+      and declares(file[overlap.source.line_number - 1], pair, overlap.hours)
+  }
+}
+
+spec fn names_in(lines: [Str]) -> [Text] {
+  lines.filter_map(line => if meaning(line) is some(:name(name)) { some(name) } else { none })
+}
+
+spec fn supplements_in(lines: [Str]) -> [Int] {
+  lines.filter_map(line => if meaning(line) is some(:supplement(number)) {
+    some(number)
+  } else {
+    none
+  })
+}
+
 // Fails with every problem in the text, and not just the first.
 pub fn parse(text: Str) -> Estimate {
   spec file = text.lines()
@@ -55,6 +82,18 @@ pub fn parse(text: Str) -> Estimate {
     every line in file { meaning(line) is not none }
   }
 
+  // The overlaps are just those that the file declares, and each has the hours of every
+  // declaration.
+  claim if succeeds {
+    every line in file { has_declaration(result.overlaps, line) }
+  }
+
+  claim if succeeds { are_declared_in(result.overlaps, file) }
+
+  claim if succeeds {
+    names_in(file) == [result.name] and supplements_in(file) == [result.supplement]
+  }
+
   var draft = Draft {}
   for index, line in text.lines() {
     invariant positioned(draft.lines) == billed_in(file, index)
@@ -62,6 +101,14 @@ pub fn parse(text: Str) -> Estimate {
     invariant if draft.problems.is_empty() {
       every done in file[..index] { meaning(done) is not none }
     }
+
+    invariant if draft.problems.is_empty() {
+      every done in file[..index] { has_declaration(draft.overlaps, done) }
+    }
+
+    invariant are_declared_in(draft.overlaps, file)
+    invariant draft.names.map(found => found.0) == names_in(file[..index])
+    invariant draft.supplements.map(found => found.0) == supplements_in(file[..index])
 
     draft.add(line, Source { line_number: index + 1, text: line.trim() })
   }
