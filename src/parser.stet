@@ -1,4 +1,6 @@
 // Reads a whole estimate from the text of its file.
+part parser_spec
+
 import ./estimates { Entry, Estimate, Hours, Line, Overlap, Source }
 import ./panels { Pair, Spellings }
 import ./problems { Problem }
@@ -20,66 +22,18 @@ type Draft {
   problems: List<Problem> = [],
 }
 
-// What a line says, or none if it can't be understood.
-spec fn meaning(line: Str) -> Statement? {
-  statements.read(line) catch _ { none }
-}
-
-// Each line of work or deduction among the first `count` of a file's lines, with its position.
-spec fn billed_in(file: [Str], count: Int) -> [(Entry, Int)] {
-  require 0 <= count <= file.size
-
-  range_list(0, count).filter_map(at => {
-    if meaning(file[at]) is some(:entry(entry, _)) { some((entry, at + 1)) } else { none }
-  })
-}
-
-spec fn positioned(lines: [Line]) -> [(Entry, Int)] {
-  lines.map(line => (line.entry, line.source.line_number))
-}
-
-// The source has the position and the text of a line of the file.
-spec fn quotes(source: Source, file: [Str]) -> Bool {
-  1 <= source.line_number <= file.size and source.text == file[source.line_number - 1].trim()
-}
-
-spec fn declares(line: Str, pair: Pair, hours: Hours) -> Bool {
-  meaning(line) is some(:overlap(named, given, _)) and named == pair and given == hours
-}
-
-spec fn has_declaration(overlaps: Map<Pair, Overlap>, line: Str) -> Bool {
-  if meaning(line) is some(:overlap(pair, hours, _)) { overlaps.get(pair)?.hours == hours }
-}
-
-spec fn are_declared_in(overlaps: Map<Pair, Overlap>, file: [Str]) -> Bool {
-  every pair, overlap in overlaps {
-    quotes(overlap.source, file)
-      and declares(file[overlap.source.line_number - 1], pair, overlap.hours)
-  }
-}
-
-spec fn names_in(lines: [Str]) -> [Text] {
-  lines.filter_map(line => if meaning(line) is some(:name(name)) { some(name) } else { none })
-}
-
-spec fn supplements_in(lines: [Str]) -> [Int] {
-  lines.filter_map(line => if meaning(line) is some(:supplement(number)) {
-    some(number)
-  } else {
-    none
-  })
-}
-
 // Fails with every problem in the text, and not just the first.
 pub fn parse(text: Str) -> Estimate {
   spec file = text.lines()
+  claim succeeds == is_well_formed(file)
+  claim if fails Malformed(malformed) {
+    not malformed.problems.is_empty() and are_reported(file, file.size, malformed.problems)
+  }
+
+  // Each line of work and each deduction is kept once, and nothing is made up.
   claim if succeeds { positioned(result.lines) == billed_in(file, file.size) }
   claim if succeeds {
     every line in result.lines { quotes(line.source, file) }
-  }
-
-  claim if succeeds {
-    every line in file { meaning(line) is not none }
   }
 
   // The overlaps are just those that the file declares, and each has the hours of every
@@ -96,21 +50,25 @@ pub fn parse(text: Str) -> Estimate {
 
   var draft = Draft {}
   for index, line in text.lines() {
+    spec done = file[..index]
+
+    invariant draft.problems.is_empty() == are_sound(done)
+    invariant are_reported(file, index, draft.problems)
     invariant positioned(draft.lines) == billed_in(file, index)
     invariant every kept in draft.lines { quotes(kept.source, file) }
     invariant if draft.problems.is_empty() {
-      every done in file[..index] { meaning(done) is not none }
-    }
-
-    invariant if draft.problems.is_empty() {
-      every done in file[..index] { has_declaration(draft.overlaps, done) }
+      every earlier in done { has_declaration(draft.overlaps, earlier) }
     }
 
     invariant are_declared_in(draft.overlaps, file)
-    invariant draft.names.map(found => found.0) == names_in(file[..index])
-    invariant draft.supplements.map(found => found.0) == supplements_in(file[..index])
+    invariant every _, overlap in draft.overlaps { overlap.source.line_number <= index }
+    invariant draft.names.map(found => found.0) == names_in(done)
+    invariant draft.supplements.map(found => found.0) == supplements_in(done)
 
     draft.add(line, Source { line_number: index + 1, text: line.trim() })
+
+    // Declarations that all match one map agree with each other. Saying so keeps the proof quick.
+    proof { kept_declarations_agree(draft.overlaps, file[..index + 1]) }
   }
 
   Draft { names, supplements, overlaps, lines, spellings, problems: found } = take draft
@@ -172,6 +130,8 @@ fn only<T: Copy>(form: Str, found: [(T, Source)], edit problems: List<Problem>) 
 }
 
 fn is_too_large(lines: [Line]) -> Bool {
+  claim result == not are_small_enough(positioned(lines))
+
   lines.sum(line => magnitude(line.entry.amount.hours.units)) > max_volume
     or lines.sum(line => magnitude(line.entry.amount.price.units)) > max_volume
 }

@@ -1,0 +1,106 @@
+// The terms that the claims on `parse` use. They take each line's meaning from `statements.read`.
+part of parser
+
+// What a line says, or none if it can't be understood.
+spec fn meaning(line: Str) -> Statement? {
+  statements.read(line) catch _ { none }
+}
+
+// Each line of work or deduction among the first `count` of a file's lines, with its position.
+spec fn billed_in(file: [Str], count: Int) -> [(Entry, Int)] {
+  require 0 <= count <= file.size
+
+  range_list(0, count).filter_map(at => {
+    if meaning(file[at]) is some(:entry(entry, _)) { some((entry, at + 1)) } else { none }
+  })
+}
+
+spec fn positioned(lines: [Line]) -> [(Entry, Int)] {
+  lines.map(line => (line.entry, line.source.line_number))
+}
+
+// The source has the position and the text of a line of the file.
+spec fn quotes(source: Source, file: [Str]) -> Bool {
+  1 <= source.line_number <= file.size and source.text == file[source.line_number - 1].trim()
+}
+
+spec fn declares(line: Str, pair: Pair, hours: Hours) -> Bool {
+  meaning(line) is some(:overlap(named, given, _)) and named == pair and given == hours
+}
+
+spec fn has_declaration(overlaps: Map<Pair, Overlap>, line: Str) -> Bool {
+  if meaning(line) is some(:overlap(pair, hours, _)) { overlaps.get(pair)?.hours == hours }
+}
+
+spec fn are_declared_in(overlaps: Map<Pair, Overlap>, file: [Str]) -> Bool {
+  every pair, overlap in overlaps {
+    quotes(overlap.source, file)
+      and declares(file[overlap.source.line_number - 1], pair, overlap.hours)
+  }
+}
+
+spec fn names_in(lines: [Str]) -> [Text] {
+  lines.filter_map(line => if meaning(line) is some(:name(name)) { some(name) } else { none })
+}
+
+spec fn supplements_in(lines: [Str]) -> [Int] {
+  lines.filter_map(line => if meaning(line) is some(:supplement(number)) {
+    some(number)
+  } else {
+    none
+  })
+}
+
+// Two lines don't give one overlap different hours.
+spec fn agree(a: Str, b: Str) -> Bool {
+  if meaning(a) is some(:overlap(pair, hours, _))
+      and meaning(b) is some(:overlap(other, given, _)) {
+    pair != other or hours == given
+  }
+}
+
+// Every line is understood, and no two declarations conflict.
+spec fn are_sound(lines: [Str]) -> Bool {
+  every line in lines {
+    meaning(line) is not none and every other in lines { agree(line, other) }
+  }
+}
+
+spec fn unsigned(units: Int) -> Int {
+  if units < 0 { -units } else { units }
+}
+
+// NOTES.md's limit of 10^16, in hundredths.
+spec fn are_small_enough(billed: [(Entry, Int)]) -> Bool {
+  limit = 100 * 10.power(16)
+  billed.sum(line => unsigned(line.0.amount.hours.units)) <= limit
+    and billed.sum(line => unsigned(line.0.amount.price.units)) <= limit
+}
+
+spec fn is_well_formed(file: [Str]) -> Bool {
+  are_sound(file)
+    and names_in(file).size == 1
+    and supplements_in(file).size == 1
+    and are_small_enough(billed_in(file, file.size))
+}
+
+// Each of the first `count` lines that can't be understood has a problem that cites just that line.
+spec fn are_reported(file: [Str], count: Int, problems: [Problem]) -> Bool {
+  require 0 <= count <= file.size
+
+  every at in 0..count {
+    if meaning(file[at]) is none {
+      any problem in problems {
+        problem.sources is [source] and source.line_number == at + 1 and quotes(source, file)
+      }
+    }
+  }
+}
+
+proof fn kept_declarations_agree(overlaps: Map<Pair, Overlap>, lines: [Str]) {
+  claim if every line in lines {
+    meaning(line) is not none and has_declaration(overlaps, line)
+  } {
+    are_sound(lines)
+  }
+}
