@@ -27,7 +27,39 @@ pub table Mistake    | message: Str {
   unknown_operation  | "the operation must be repair, replace, paint, blend, refit, align, inspect, sublet, supply or deduct"
 }
 
+// The text is exactly this many hundredths, and has at most two characters after its point.
+spec fn spells(text: Str, hundredths: Int) -> Bool {
+  Money.read(text)?.units == hundredths and (text.cut('.').1 else "").size <= 2
+}
+
+// The entry has the amounts that are written in the line's last two columns.
+spec fn has_amounts_of(entry: Entry, text: Str) -> Bool {
+  columns(text) is [_, _, _, hours, price]
+    and spells(hours, entry.amount.hours.units)
+    and spells(price, entry.amount.price.units)
+}
+
 pub fn read(line: Str) -> Statement {
+  spec content = unicode.trim(line)
+
+  // Only an empty line or a comment is skipped, and a numbered line is always billed.
+  claim if succeeds {
+    (result is :blank) == (content.size == 0 or content[0] == '#')
+  }
+
+  claim if succeeds {
+    (result is :entry(_, _)) == (content.size > 0 and '0' <= content[0] <= '9')
+  }
+
+  claim if succeeds and result is :entry(entry, _) { has_amounts_of(entry, content) }
+
+  // The harm: a deduction, or an overlap that calls for one, adds to the bill.
+  claim if succeeds and result is :entry(entry, _) and entry.subject is :deduction(_) {
+    entry.amount.hours <= 0 and entry.amount.price <= 0
+  }
+
+  claim if succeeds and result is :overlap(_, hours, _) { hours > 0 }
+
   // This covers comments too, where a stray line break could make an editor show a line that this
   // program never sees.
   if line.chars.any(c => c != '\t' and c.is_unsafe_to_print()) { fail Mistake.control_character }
@@ -88,6 +120,10 @@ fn columns(text: Str) -> List<Str> { text.split('|').map(column => unicode.trim(
 // `D.read` is too lenient by itself. It takes an exponent, which would let 1e3 pass for a small
 // price, and extra zeros, which would turn 1.500, written for fifteen hundred, into 1.50.
 fn read_decimal<D: Decimal>(text: Str) -> D? {
+  claim if result is some(value) {
+    D.read(text) == value and (text.cut('.').1 else "").size <= D.places
+  }
+
   (_, fraction) = text.cut('.')
   if fraction is some(digits) and digits.size > D.places { return none }
   if text.has('e') or text.has('E') { none } else { D.read(text) }
