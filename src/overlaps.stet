@@ -50,7 +50,7 @@ spec fn declares_every_deduction(estimate: Estimate) -> Bool {
   }
 }
 
-spec fn follows_the_rules(estimate: Estimate) -> Bool {
+pub spec fn follows_the_rules(estimate: Estimate) -> Bool {
   settles_every_overlap(estimate) and declares_every_deduction(estimate)
 }
 
