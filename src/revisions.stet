@@ -1,4 +1,6 @@
 // Checks the files that the adjuster gave, each by itself and then as revisions of one estimate.
+part revisions_spec
+
 import unicode
 import ./estimates { Estimate }
 import ./overlaps { Accepted }
@@ -11,24 +13,27 @@ pub data File { name: Text, text: Text }
 // `rejected` means that a revision breaks the overlap rules.
 pub type Refusal = invalid(messages: List<Text>) | rejected(messages: List<Text>)
 
-type Revision { file_name: Text, accepted: Accepted }
+// `series` is the estimate's name, without its case.
+type Revision { file_name: Text, series: Text, accepted: Accepted }
 
-// The estimate in a file, or none if the file is malformed.
-spec fn estimate_in(file: File) -> Estimate? {
-  parser.parse(file.text) catch _ { none }
-}
-
-spec fn holds(file: File, revision: Accepted) -> Bool {
-  estimate_in(file) is some(estimate) and identical(estimate, revision.estimate)
-}
-
-spec fn is_acceptable(file: File) -> Bool {
-  estimate_in(file) is some(estimate) and overlaps.follows_the_rules(estimate)
-}
+fn Revision.supplement(self) -> Int { @accepted.estimate.supplement }
 
 // Returns the revisions in order of their supplement numbers, or fails with the problems of every
 // file.
 pub fn review(files: [File]) -> List<Accepted> {
+  // Files are refused only for cause, and then nothing that's wrong within a file goes unsaid.
+  spec are_all_acceptable = every file in files { is_acceptable(file) }
+  claim succeeds
+    == (are_all_acceptable and every j in 0..files.size {
+      every i in 0..j { belong_together(files[i], files[j]) }
+    })
+
+  claim (fails :rejected(_))
+    == (not are_all_acceptable and every file in files { estimate_in(file) is not none })
+  claim if not are_all_acceptable and fails (:invalid(messages) | :rejected(messages)) {
+    are_complaints_of(messages, files)
+  }
+
   // Each file's estimate is there just once, since no two revisions have the same number.
   claim if succeeds { result.size == files.size }
   claim if succeeds {
@@ -48,16 +53,22 @@ pub fn review(files: [File]) -> List<Accepted> {
   put_in_order(check_each(files))
 }
 
-spec fn are_in_order(revisions: [Accepted]) -> Bool {
-  every at in 1..revisions.size {
-    revisions[at - 1].estimate.supplement < revisions[at].estimate.supplement
-  }
-}
-
 fn check(file: File) -> Revision {
   claim succeeds == is_acceptable(file)
-  claim if succeeds { holds(file, result.accepted) }
+  claim if succeeds { comes_from(result, file) }
   claim (fails :invalid(_)) == (estimate_in(file) is none)
+
+  // There's a message for each problem that the parser or the overlap rules find.
+  claim if fails :invalid(messages) {
+    parser.parse(file.text) fails parser.Malformed(found)
+      and messages == found.problems.map(problem => problem.describe(file.name))
+  }
+
+  claim if fails :rejected(messages) {
+    estimate_in(file) is some(parsed)
+      and overlaps.accept(parsed) fails overlaps.Rejected(found)
+      and messages == found.problems.map(problem => describe_rejection(problem, file))
+  }
 
   estimate = parser.parse(file.text) catch malformed {
     fail Refusal.invalid(malformed.problems.map(problem => problem.describe(file.name)))
@@ -67,7 +78,7 @@ fn check(file: File) -> Revision {
     fail Refusal.rejected(rejected.problems.map(problem => describe_rejection(problem, file)))
   }
 
-  Revision { file_name: file.name, accepted }
+  Revision { file_name: file.name, series: unicode.name_key(accepted.estimate.name), accepted }
 }
 
 fn describe_rejection(problem: Problem, file: File) -> Text {
@@ -77,16 +88,20 @@ fn describe_rejection(problem: Problem, file: File) -> Text {
 fn check_each(files: [File]) -> List<Revision> {
   claim succeeds == every file in files { is_acceptable(file) }
   claim if succeeds {
-    result.size == files.size and every at, file in files { holds(file, result[at].accepted) }
+    result.size == files.size and every at, file in files { comes_from(result[at], file) }
   }
+
+  claim (fails :invalid(_)) == any file in files { estimate_in(file) is none }
+  claim if fails (:invalid(all) | :rejected(all)) { are_complaints_of(all, files) }
 
   var revisions = List<Revision>(), messages = List<Text>(), is_malformed = false
   for at, file in files {
     invariant revisions.size <= at
     invariant (revisions.size == at) == every done in files[..at] { is_acceptable(done) }
-    invariant if is_malformed { revisions.size < at }
+    invariant is_malformed == any done in files[..at] { estimate_in(done) is none }
+    invariant are_complaints_of(messages, files[..at])
     invariant if revisions.size == at {
-      every i in 0..at { holds(files[i], revisions[i].accepted) }
+      every i in 0..at { comes_from(revisions[i], files[i]) }
     }
 
     revision = check(file) catch refusal {
@@ -105,6 +120,8 @@ fn check_each(files: [File]) -> List<Revision> {
 }
 
 fn put_in_order(take revisions: List<Revision>) -> List<Accepted> {
+  claim succeeds == all_go_together(revisions)
+  claim never fails :rejected(_)
   claim if succeeds { result.size == revisions.size }
   claim if succeeds {
     every given in revisions {
@@ -120,19 +137,19 @@ fn put_in_order(take revisions: List<Revision>) -> List<Accepted> {
 
   claim if succeeds { are_in_order(result) }
 
+  spec unsorted = revisions
   var sorted = revisions
-  sorted.sort_by(revision => revision.accepted.estimate.supplement)
+  sorted.sort_by(revision => revision.supplement())
   var messages = List<Text>()
   for at in 1..sorted.size {
-    invariant if messages.is_empty() {
-      every i in 1..min(at, sorted.size) {
-        sorted[i - 1].accepted.estimate.supplement != sorted[i].accepted.estimate.supplement
-      }
-    }
+    invariant messages.is_empty()
+      == every i in 1..min(at, sorted.size) { go_together(sorted[i - 1], sorted[i]) }
 
     if mismatch(sorted[at - 1], sorted[at]) is some(message) { messages.push(message) }
   }
 
+  proof neighbors_suffice(sorted)
+  prove all_go_together(sorted) == all_go_together(unsorted)
   if not messages.is_empty() { fail Refusal.invalid(messages) }
 
   spec all = sorted
@@ -148,10 +165,12 @@ fn put_in_order(take revisions: List<Revision>) -> List<Accepted> {
 
 // Returns why two revisions can't be compared.
 fn mismatch(earlier: Revision, later: Revision) -> Text? {
+  claim (result is none) == go_together(earlier, later)
+
   a = earlier.accepted.estimate
   b = later.accepted.estimate
   both = "{earlier.file_name} and {later.file_name}"
-  if unicode.name_key(a.name) != unicode.name_key(b.name) {
+  if earlier.series != later.series {
     "{both} are different estimates: {a.name} and {b.name}"
   } else if a.supplement == b.supplement {
     "{both} are both supplement {a.supplement}"
