@@ -18,6 +18,10 @@ type Files = List<cli.File> where it.size > 0
 Options is cli.Cli { files as "FILE" }
 
 fn read_file(file: cli.File) -> revisions.File {
+  claim if succeeds {
+    any io.read_text(path, _) returned text { path == file.path() and text == result.text }
+  }
+
   revisions.File {
     name: printf.replace_control_chars(file.text()),
     text: io.read_text(file.path()),
@@ -29,9 +33,39 @@ fn refuse(exit_code: u8, messages: [Text]) -> u8 {
   exit_code
 }
 
+fn read_files(names: [cli.File]) -> List<revisions.File> {
+  claim if succeeds {
+    result.size == names.size and every at, name in names {
+      any read_file(asked) returned file { asked == name and file == result[at] }
+    }
+  }
+
+  names.map(name => read_file(name))
+}
+
 fn main() -> u8 {
+  // The files that are reviewed are those that the command line names.
+  claim before revisions.review(reviewed) {
+    any cli.read<Options>(_, _, _, _, _) returned given {
+      any read_files(names) returned read { names == given.files and read == reviewed }
+    }
+  }
+
+  // There's at most one report, and it's of the revisions that the review accepted.
+  claim io.write_stdout.calls.size <= 1
+  claim before io.write_stdout(text) {
+    last revisions.review returned passed and text == report.render(passed).bytes
+  }
+
+  claim never uses Stdout except [io.write_stdout, cli.read, cli.report]
+
+  // The exit code tells how the review ended.
+  claim if revisions.review failed :rejected(_) { result == 1 }
+  claim if revisions.review failed :invalid(_) { result == 2 }
+  claim if result == 0 { cli.read<Options> failed _ or io.write_stdout returned _ }
+
   options = cli.read<Options>("estdiff") catch e { return cli.report(e) }
-  files = options.files.map(file => read_file(file)) catch e { return io.report(2, "estdiff: {e}") }
+  files = read_files(options.files) catch e { return io.report(2, "estdiff: {e}") }
   accepted = revisions.review(files) catch refusal {
     return match refusal {
       :rejected(messages) => refuse(1, messages)

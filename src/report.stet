@@ -9,10 +9,30 @@ import ./panels { Pair, Spellings }
 pub fn render(revisions: [Accepted]) -> Text {
   require not revisions.is_empty()
 
+  // This ties the text to the claims on `sections_of`.
+  claim result == sections_of(revisions).join("\n")
+
+  sections_of(revisions).join("\n")
+}
+
+fn sections_of(revisions: [Accepted]) -> List<Text> {
+  require not revisions.is_empty()
+
+  // After the heading comes each comparison, once and in order, and then at most a summary.
+  claim result.size == revisions.size + if revisions.size == 2 { 0 } else { 1 }
+  claim every at in 1..revisions.size {
+    result[at] == comparison(revisions[at - 1].estimate, revisions[at].estimate)
+  }
+
   first = revisions[0].estimate
   last = revisions[revisions.size - 1].estimate
   var sections: List<Text> = ["Estimate {first.name}\n"]
   for at in 1..revisions.size {
+    invariant sections.size == at
+    invariant every done in 1..at {
+      sections[done] == comparison(revisions[done - 1].estimate, revisions[done].estimate)
+    }
+
     sections.push(comparison(revisions[at - 1].estimate, revisions[at].estimate))
   }
 
@@ -25,7 +45,7 @@ pub fn render(revisions: [Accepted]) -> Text {
     )
   }
 
-  sections.join("\n")
+  sections
 }
 
 fn comparison(before: Estimate, after: Estimate) -> Text {
