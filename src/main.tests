@@ -52,7 +52,8 @@ test "supplement 10 comes after supplement 9" with scenarios {
   with_examples(() => {
     write_file("s10", "estimate a\nsupplement 10")
     write_file("s9", "estimate A\nsupplement 9")
-    expect run_command("s10 s9").stdout.contains("From supplement 9 to supplement 10")
+    expect run_command("s10 s9").stdout
+      .starts_with("Estimate A\n\nFrom supplement 9 to supplement 10\n")
   })
 }
 
@@ -70,6 +71,20 @@ test "the problems of every file are shown" with scenarios {
       exit_code: 2,
       stderr: "{rejection}bad: expected estimate, supplement, overlap or a numbered line\n  bad:3: hello\n",
     }
+  })
+}
+
+test "no message is left out, however many there are" with scenarios {
+  with_examples(() => {
+    expect run_command("s2 ".repeat(30).trim())
+      == CommandResult { exit_code: 1, stderr: rejection.repeat(30) }
+  })
+}
+
+test "a file's name can't start a line of its own in a message" with scenarios {
+  with_examples(() => {
+    write_file("a\nb", original)
+    expect run_command("s0 'a\nb'").stderr == "s0 and a\u{fffd}b are both supplement 0\n"
   })
 }
 

@@ -42,6 +42,9 @@ expect verdict([each(hood, roof), deduction])
 expect verdict([hood, "2 | door | paint | 1 | 62", "3 | hood + door | deduct | -0.4 | -24.80"])
   == ["the overlap door + hood is deducted, but isn't declared [6]"]
 
+expect verdict(["3 | Left-Fender + hood | deduct | -0.4 | -24.80"])
+  == ["the overlap hood + left fender is deducted, but isn't declared [4]"]
+
 test "a deduction takes something off the price, unless a panel is painted at no charge" {
   empty = "3 | hood + roof | deduct | -0.4 | 0"
   expect verdict([hood, roof, empty]) == [

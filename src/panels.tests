@@ -6,7 +6,10 @@ test "a panel has one spelling" {
     "  LEFT \t Fender ",
     "left-fender",
     "left_fender",
+    "left\u{2010}fender",
+    "left\u{2011}fender",
     "left \u{2013} fender",
+    "left\u{2015}fender",
     "left\u{a0}fender",
     "left fen\u{200b}der",
     "\u{ff4c}eft fender",

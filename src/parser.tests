@@ -63,3 +63,8 @@ test "amounts that could overflow are refused" {
     "{largest}2 | a | repair | {each("0.01 | 0", "0 | 0.01", "0 | -92233720368547758.07")}"
   ) == ["f: the hours or prices are too large to add up"]
 }
+
+test "a conflict names its panels with their spaces" {
+  expect messages("{header}overlap left fender + b | 0.4\noverlap b + leftfender | 0.5")[0]
+    .starts_with("f: the overlap b + left fender is declared with different hours\n")
+}

@@ -113,3 +113,13 @@ test "a panel is spelled as in the revision that has the line or the overlap" {
     The overlap hood + left fender is now declared, at 0.40 hours.
     """)
 }
+
+test "the largest swings between revisions are printed to the cent" {
+  owed = ["1 | a | supply | 10000000000000000 | 9999999999999999.99", "2 | b | supply | 0 | 0.01"]
+  credited = ["1 | c | supply | 0 | -10000000000000000"]
+  text =
+    render([revision(0, credited), revision(1, owed), revision(2, credited), revision(3, owed)])
+  expect text.lines().filter(row => row.starts_with("Net")).map(row => row.words().list()[3])
+    == ["+20,000,000,000,000,000.00", "-20,000,000,000,000,000.00", "+20,000,000,000,000,000.00"]
+  expect text.ends_with(": +10,000,000,000,000,000.00 hours, +20,000,000,000,000,000.00\n")
+}

@@ -37,6 +37,11 @@ expect read("8|roof+hood|deduct|-.4|-24.8")
     names(["roof", "hood"]),
   )
 
+test "case and no-break spaces don't alter a deduction" {
+  expect read("8\u{a0}|\u{a0}a + b |\u{a0}DEDUCT | -1\u{a0}|\u{a0}-1")
+    == read("8 | a + b | deduct | -1 | -1")
+}
+
 test "a line may be a credit" {
   expect read("9 | tire | supply | 0 | -30") is :entry(entry, _) and entry.amount.price == -30
 }
@@ -112,5 +117,5 @@ test "every short price is read exactly, or refused" {
 }
 
 expect read("1 | hood | paint | 1 | 99999999999999999999") fails :bad_price
-expect read("1 | hood | paint | -0.4 | 1") fails :negative_hours
+expect read("1 | hood | paint | {each("-0.4", "-0.01")} | 1") fails :negative_hours
 expect read("1 | hood + roof | deduct | {each("0.4 | -1", "-0.4 | 1")}") fails :positive_deduction
