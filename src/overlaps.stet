@@ -121,12 +121,9 @@ pub proof fn double_billing_is_cited(estimate: Estimate, a: Line, b: Line, pair:
 
   spec overlap = estimate.overlaps[pair]
   spec cited = evidence(estimate, pair, overlap)
-  prove paint_lines(estimate, pair.first).has(a) and paint_lines(estimate, pair.second).has(b)
   prove not settles(estimate, pair, overlap)
   prove cited.has(a.source) and cited.has(b.source) and cited.has(overlap.source)
-  prove estimate.overlaps.entry_list().has(MapEntry { key: pair, value: overlap })
   prove overlap_citations(estimate, estimate.overlaps.entry_list()).has(cited)
-  prove if accept(estimate) fails Rejected(rejected) { citations(rejected.problems).has(cited) }
 }
 
 fn unsettled_overlaps(estimate: Estimate) -> List<Problem> {

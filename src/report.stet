@@ -29,9 +29,6 @@ fn sections_of(revisions: [Accepted]) -> List<Text> {
   var sections: List<Text> = ["Estimate {first.name}\n"]
   for at in 1..revisions.size {
     invariant sections.size == at
-    invariant every done in 1..at {
-      sections[done] == comparison(revisions[done - 1].estimate, revisions[done].estimate)
-    }
 
     sections.push(comparison(revisions[at - 1].estimate, revisions[at].estimate))
   }

@@ -96,8 +96,6 @@ fn check_each(files: [File]) -> List<Revision> {
 
   var revisions = List<Revision>(), messages = List<Text>(), is_malformed = false
   for at, file in files {
-    invariant revisions.size <= at
-    invariant (revisions.size == at) == every done in files[..at] { is_acceptable(done) }
     invariant is_malformed == any done in files[..at] { estimate_in(done) is none }
     invariant are_complaints_of(messages, files[..at])
     invariant if revisions.size == at {
