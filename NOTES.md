@@ -9,6 +9,9 @@
 - **May a supplement drop an overlap that an earlier revision declared?** Each revision is a complete
   estimate, so it's judged by its own declarations. The report says that the overlap was dropped,
   and warns if both panels are still painted.
+- **Should an overlap be refused if it names a panel that has no lines?** It isn't, since a shop may
+  declare one before both panels need work. But a misspelled name, such as `hoood`, looks the same,
+  and then the deduction never becomes due.
 - **May a panel have two paint lines?** Not if it overlaps another painted panel, since each line
   would bill the shared labor and only one deduction is allowed. Otherwise it may.
 - **What about a deduction that isn't due,** because its overlap isn't declared or a panel isn't
@@ -19,13 +22,15 @@
 
 1. I never pay twice for shared paint work: when both panels of a declared overlap are painted, its
    hours are deducted exactly once, or the revision is rejected.
-2. It makes no difference which way around a pair of panels is named.
+2. It makes no difference which way around a pair of panels is named, or how a name is spaced.
 3. A revision that follows the overlap rules is never rejected for them, and a rejection shows me
    the lines at fault.
 4. Lines that were only reordered or renumbered never show as changes, and every other difference
    between the lines does.
 5. The listed changes add up to the difference in totals, to the cent.
 6. A line that can't be understood is reported, and never skipped or rounded.
+7. Each line of work in a file is counted once, and each file that I give is in the report once, in
+   order of supplement number.
 
 ## Other rules
 
@@ -33,7 +38,7 @@
   The numbers may have gaps.
 - A pair may be declared again, either way around, with the same hours. Different hours make the
   file malformed, and so does an overlap of zero hours or of a panel with itself.
-- An overlap may name a panel that has no lines.
+- A third decimal place makes a line malformed even if it's zero, since `1.500` may mean 1,500.
 - Line numbers mean nothing, and may repeat. Messages cite a line's position in its file.
 - A line may be repeated, and each copy is billed. A line of work may have a negative price, as a
   credit, but not negative hours.

@@ -76,18 +76,59 @@ unless a panel is painted at no charge. No other deduction is allowed.
 
 ## What's proved, and what's tested
 
-These are proved of estimates once they've been parsed:
+The proofs cover every input, for runs that don't run out of memory or stop on an overflow.
+
+**Reading a file**
+
+- Only blank lines and comments are skipped. If any line can't be understood, the file is malformed,
+  and every such line is cited.
+- Each numbered line reaches the estimate once, with its position and its text. Its hours and price
+  are exactly the numbers in its last two columns, which have at most two decimal places. A
+  deduction never adds to either.
+- The estimate has just the overlaps, the name and the supplement number that its lines give.
+- A file whose lines are all understood is malformed if, and only if, it doesn't have exactly one
+  name and one number, gives an overlap different hours, or has amounts too large to add up.
+
+The rest of reading one line is only tested: which lines are understood, how one is split into
+columns, which panels and operation it names, and what an `estimate`, `supplement` or `overlap` line
+says. So it's only tested that case and spacing don't matter in a panel's name.
+
+**The overlap rules**
 
 - A revision is accepted if it follows the overlap rules, and only then. So in an accepted one, a
   declared overlap whose panels are both painted is deducted exactly once.
 - Two panels make the same pair whichever way around they're given.
+- Each overlap at fault gets one message, which cites just a declaration of it, the paint lines of
+  its two panels and its deductions. A deduction that isn't declared gets one that cites just itself.
+
+Which fault a message names, and how it and its cited lines are printed, are only tested.
+
+**The changes**
+
 - A line is listed exactly as often as one revision has it more than the other, going by its panel,
   operation, hours and price. So reordering or renumbering lines lists nothing.
 - The changes' effects add up to the difference in totals, to the cent and to the hundredth of an
   hour.
 
-The rest is only tested: parsing, matching the spellings of a panel, which lines a rejection cites,
-ordering the files, showing a removal and an addition as one change, the notes on declarations, the
-printed text, and that amounts too large to add up are refused. The tests read generated reports
-back and add up their rows, and run estimates of 100,000 lines. Arithmetic is also checked for
-overflow at run time.
+That's proved of the list of changes, and not of the printed table. The table, its order, showing a
+removal and an addition as one change, the notes on declarations, the printed totals and the overall
+difference are only tested.
+
+**The whole run**
+
+- Files that can be read are accepted if, and only if, each is well formed and follows the overlap
+  rules, and they all name one estimate and have different numbers.
+- Each file on the command line then reaches the report once, in order of supplement number, and has
+  a comparison with the one before it. Otherwise there's no report.
+- If any file is malformed or rejected, the messages of all the files are gathered. The exit code is
+  2 if one is malformed, and 1 if not. It's 2 for files that don't belong together.
+
+Writing the messages to standard error, and the other exit codes, are only tested.
+
+**The tests** compare whole reports with a plain model's, for generated histories of up to six
+revisions whose deductions are added, removed, repriced and turned around, and add up the printed
+rows. They compare the messages and cited lines with another model's, for up to four files with
+three overlaps each. They also run the built program on estimates of 100,000 lines.
+
+**Checked at run time.** Arithmetic is checked for overflow. That the limit on amounts rules one out
+is only tested, on the largest amounts.
