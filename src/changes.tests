@@ -29,6 +29,7 @@ expect listed([], []).is_empty()
 expect listed([hood, clip, roof, clip], [clip, clip, roof, hood]).is_empty()
 expect listed([hood], ["HOOD | Repair | 2.00 | 124.0"]).is_empty()
 expect listed(["left fender | repair | 2 | 124"], ["LeftFender | repair | 2 | 124"]).is_empty()
+expect listed(["16\" wheel | paint | 1 | 62"], ["16\u{201d} wheel | paint | 1 | 62"]).is_empty()
 expect listed(["a + b | deduct | -1 | -62"], ["b + a | deduct | -1 | -62"]).is_empty()
 
 expect listed([roof], [hood])

@@ -70,3 +70,16 @@ test "leaving a space out of a name doesn't dodge the deduction" {
 
   expect verdict(lines + ["3 | LeftFender + hood | deduct | -0.3 | -18.60"]).is_empty()
 }
+
+test "a name that only looks the same as the declared one doesn't dodge the deduction" {
+  (declared, painted) = each(
+    ("driver's door", "driver\u{2019}s door"),
+    ("left 1/4 panel", "left \u{bc} panel"),
+    ("left-fender", "left\u{2212}fender"),
+    ("trunk", "trunk\u{2800}"),
+  )
+
+  lines: List<Text> = ["overlap hood + {declared} | 0.3", hood, "2 | {painted} | paint | 2 | 124"]
+  expect verdict(lines.map(line => line[..])) is [message]
+    and message.ends_with("is billed twice: 0.30 hours must be deducted [4, 5, 6]")
+}
