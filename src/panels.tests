@@ -44,3 +44,56 @@ test "a panel is shown with the most words that any line gives it, in any order"
   best = if (min(a, b), max(a, b)) == (1, 2) { "left reardoor" } else { spelled[max(a, b)] }
   expect spellings.of(Panel("leftreardoor")) == best
 }
+
+// The characters that have any of these properties, by Unicode's own tables.
+fn characters(properties: [Str]) -> List<Char> {
+  var found = List<Char>()
+  for property in properties {
+    for range in (unicode.property_ranges(property) else panic("that's a property")).chunks(2) {
+      for code in range[0]..=range[1] {
+        found.push(Char.of(u32(code)) else panic("that's a character"))
+      }
+    }
+  }
+
+  found
+}
+
+// Whether `typed`, in the middle of a name, makes the same panel as `plain` does.
+fn reads_as(typed: Str, plain: Str) -> Bool { panel("a{typed}b") == Panel("a{plain}b") }
+
+test "no space, dash or invisible character tells two panels apart" {
+  gaps = characters(["White_Space", "Dash", "Pc", "Default_Ignorable_Code_Point", "Cf"])
+
+  // No property covers these: a hyphen bullet, a small minus, and three symbols that draw nothing.
+  others = "\u{2043}\u{2d7}\u{2800}\u{fffc}\u{1d159}".char_list()
+  expect (gaps + others).filter(c => not reads_as("{c}", "")) == []
+}
+
+test "every quotation mark is read as a straight one" {
+  marks = characters(["Quotation_Mark"])
+  expect marks.filter(c => not reads_as("{c}", "'") and not reads_as("{c}", "\"")) == []
+
+  // Primes, accents and letters also stand for apostrophes, feet and inches.
+  singles = "\u{2018}\u{2019}\u{2032}`\u{b4}\u{2b9}\u{2bc}".char_list()
+  expect singles.filter(c => not reads_as("{c}", "'")) == []
+  doubles = ["\u{201c}", "\u{201d}", "\u{2033}", "\u{2ba}", "''", "\u{2019}\u{2019}"]
+  expect doubles.filter(typed => not reads_as(typed, "\"")) == []
+}
+
+test "a fraction is the same in one character or in three" {
+  fractions = "\u{bc}\u{bd}\u{be}\u{2153}\u{2154}\u{215b}\u{215c}\u{215d}\u{215e}".char_list()
+  for at, plain in ["1/4", "1/2", "3/4", "1/3", "2/3", "1/8", "3/8", "5/8", "7/8"] {
+    expect reads_as("{fractions[at]}", plain)
+    expect reads_as(plain.replace("/", "\u{2215}"), plain)
+  }
+}
+
+// The opposite harm: two panels are taken for one, and a change between them is hidden.
+test "letters, digits and the other signs on a keyboard all tell panels apart" {
+  for c in "!\"#$%&'()*,./:;<=>?@[\\]^\{}~0123456789abcdefghijklmnopqrstuvwxyz".chars {
+    expect reads_as("{c}", "{c}")
+  }
+
+  expect characters(["Lu", "Ll", "Nd"]).filter(c => reads_as("{c}", "")) == []
+}
