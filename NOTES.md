@@ -22,7 +22,8 @@
 
 1. I never pay twice for shared paint work: when both panels of a declared overlap are painted, its
    hours are deducted exactly once, or the revision is rejected.
-2. It makes no difference which way around a pair of panels is named, or how a name is spaced.
+2. It makes no difference which way around a pair of panels is named, how a name is spaced, or
+   whether a word processor has restyled its punctuation.
 3. A revision that follows the overlap rules is never rejected for them, and a rejection shows me
    the lines at fault.
 4. Lines that were only reordered or renumbered never show as changes, and every other difference
@@ -47,8 +48,11 @@
   hours and then price.
 - Changes are listed by panel, ignoring its spaces, and then by operation.
 - Spacing never tells two panels apart, even between digits: `clip 1-2` is `clip 12`.
-- A panel is shown in lower case. If a file spaces its name in several ways, the one with the most
-  words is shown. A removed line is spelled as in the earlier revision, and others as in the later.
+- Invisible characters in a panel's name are ignored, and two apostrophes are a double quotation
+  mark. Other punctuation counts, so `hood.` isn't `hood`.
+- A panel is shown in lower case, with straight quotation marks. If a file spaces its name in
+  several ways, the one with the most words is shown. A removed line is spelled as in the earlier
+  revision, and others as in the later.
 - Overlaps that are newly declared, altered or dropped are noted below the changes. They have no
   effect on totals.
 - With three or more revisions, the report ends with the overall difference from first to last.

@@ -68,7 +68,8 @@ The file is UTF-8, and its lines may come in any order.
 - `NUMBER | PANEL + PANEL | deduct | -HOURS | -PRICE` is an overlap's deduction.
 - Hours and prices have at most two decimal places, and no commas or currency sign.
 - Case and spacing don't matter in a panel's name, so `Left-Fender` and `leftfender` are both
-  `left fender`.
+  `left fender`. Nor does the style of a dash, a quotation mark or a fraction, so `driver’s ¼ panel`
+  is `driver's 1/4 panel`.
 
 **The overlap rules.** When both panels of a declared overlap are painted, each has one paint line,
 and there's exactly one deduction. It has the declared hours, and takes something off the price,
@@ -91,7 +92,8 @@ The proofs cover every input, for runs that don't run out of memory or stop on a
 
 The rest of reading one line is only tested: which lines are understood, how one is split into
 columns, which panels and operation it names, and what an `estimate`, `supplement` or `overlap` line
-says. So it's only tested that case and spacing don't matter in a panel's name.
+says. So it's only tested that case, spacing and the style of punctuation don't matter in a panel's
+name.
 
 **The overlap rules**
 

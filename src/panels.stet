@@ -8,25 +8,48 @@ pub type Panel = distinct Text
 // A panel as one line names it. The spelling is in lower case, with one space between its words.
 pub data Name { panel: Panel, spelling: Text }
 
-// Ignores case, spacing and invisible characters, and reads a hyphen or an underscore as a space.
-// Returns none if nothing is left, or if the name has the + that joins a pair.
+// Ignores case, spacing, invisible characters and the style of punctuation, and reads a dash or an
+// underscore as a space. Returns none if nothing is left, or if the name has the + that joins a
+// pair.
 pub fn Name.read(typed: Str) -> Name? {
+  // NFKC would turn an acute accent that stands for an apostrophe into a mark on its neighbor.
   var visible = ""
-  for c in unicode.nfkc(typed).chars {
-    if c is '-' | '_' | '\u{2010}'..='\u{2015}' {
-      visible.push(' ')
-    } else if not unicode.is_default_ignorable(c) {
-      visible.push_char(c)
-    }
+  for c in unicode.nfkc(typed.replace("\u{b4}", "'")).chars {
+    if plain_form(c) is some(plain) { visible.push_char(plain) }
   }
 
   spelling = unicode.name_key(unicode.words(visible).join(" "))
   if spelling.is_empty() or spelling.has('+') { return none }
 
   // Closing a gap can put an accent next to its letter, and then the two have to be joined.
-  unspaced = spelling.replace(" ", "")
+  unspaced = spelling.replace(" ", "").replace("''", "\"")
   key = if unspaced.is_ascii() { unspaced } else { unicode.name_key(unspaced) }
   Name { panel: Panel(key), spelling }
+}
+
+// What a reader takes a character for, or none if it can't be seen.
+fn plain_form(c: Char) -> Char? {
+  match c {
+    // The dashes that Unicode doesn't class as dash punctuation, and symbols that draw nothing.
+    '\u{2d7}' | '\u{2043}' | '\u{2053}' | '\u{2212}' => ' '
+    '\u{2800}' | '\u{fffc}' | '\u{1d159}' => ' '
+
+    // Single quotation marks, the prime, and what else is typed for an apostrophe.
+    '\u{2018}'..='\u{201b}' | '\u{2039}' | '\u{203a}' => '\''
+    '\u{2032}' | '`' | '\u{2b9}' | '\u{2bc}' => '\''
+
+    // Double quotation marks, and the double prime.
+    '\u{201c}'..='\u{201f}' | '\u{ab}' | '\u{bb}' | '\u{2e42}' | '\u{2ba}' => '"'
+    '\u{300c}'..='\u{300f}' | '\u{301d}'..='\u{301f}' => '"'
+
+    // The slashes of fractions.
+    '\u{2044}' | '\u{2215}' => '/'
+    else => match unicode.category(c) {
+      :dash_punctuation | :connector_punctuation => ' '
+      :format => none
+      else => if unicode.is_default_ignorable(c) { none } else { c }
+    }
+  }
 }
 
 // Two different panels, in no particular order.
