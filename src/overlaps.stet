@@ -156,7 +156,10 @@ fn unsettled_overlaps(estimate: Estimate) -> List<Problem> {
   problems
 }
 
-fn group(groups: Map<Subject, List<Line>>, subject: Subject) -> List<Line> {
+// Borrows the lines, since a panel's are looked up once for each of its overlaps.
+fn group(groups: Map<Subject, List<Line>>, subject: Subject) -> [Line] {
+  from groups
+
   if groups.get(subject) is some(lines) { lines } else { [] }
 }
 
