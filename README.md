@@ -58,7 +58,8 @@ overlap hood + left fender | 0.4
 3 | left fender + hood | deduct | -0.4 | -24.80
 ```
 
-The file is UTF-8, and its lines may come in any order.
+The file is UTF-8, and its lines may come in any order. A line has at most 500 characters, unless
+it's a comment or blank.
 
 - `estimate NAME` and `supplement NUMBER` each appear once. The original is supplement 0.
 - `overlap PANEL + PANEL | HOURS` declares the hours to deduct when both panels are painted.

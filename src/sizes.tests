@@ -1,4 +1,4 @@
-// What's printed has to stay in proportion to the files, whether they're accepted or not.
+// One long line mustn't swell all that's printed, whether its file is accepted or not.
 import ./report
 import ./revisions { File }
 

@@ -10,8 +10,12 @@ pub type Statement =
   | overlap(Pair, Hours, panel_names: List<Name>)
   | entry(Entry, panel_names: List<Name>)
 
+// A line can be quoted in many messages, and its panel sets the width of every row of a table.
+const max_line_chars = 500
+
 pub table Mistake    | message: Str {
   control_character  | "the line has a control character"
+  too_long           | "the line has more than 500 characters"
   unknown_statement  | "expected estimate, supplement, overlap or a numbered line"
   missing_name       | "expected the estimate's name, as in: estimate CLM-20417"
   bad_supplement     | "expected the supplement's number, or 0 for the original"
@@ -66,6 +70,7 @@ pub fn read(line: Str) -> Statement {
 
   text = unicode.trim(line)
   if text.is_empty() or text.starts_with("#") { return :blank }
+  if line.char_count() > max_line_chars { fail Mistake.too_long }
   if text[0].is_digit() { return read_entry(text) }
 
   (keyword, after) = unicode.split_prefix_where(text, c => not c.is_space())

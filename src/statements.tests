@@ -61,6 +61,13 @@ expect read(
   each("hood | paint | 1 | 1", "total 5", "-1 | hood | paint | 1 | 1")
 ) fails :unknown_statement
 
+test "a line may have 500 characters, and a comment or a blank line any number" {
+  longest = "1 | {each("x", "\u{e8}").repeat(480)} | paint | 1 | 1"
+  expect longest.char_count() == 500 and read(longest) is :entry(_, _)
+  expect read("{longest}0") fails :too_long
+  expect read("# {longest}") == :blank and read(" ".repeat(501)) == :blank
+}
+
 expect read("estimate ") fails :missing_name
 
 expect read(
