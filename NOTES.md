@@ -57,7 +57,8 @@
   effect on totals.
 - With three or more revisions, the report ends with the overall difference from first to last.
 - The problems of all the files are shown together, and the exit code is 2 if any is malformed. A
-  file that can't be read stops the run first.
+  file that can't be read stops the run first. Whether the files belong together is only checked
+  once none is malformed or rejected.
 - A control character other than a tab makes a file malformed, even in a comment.
 - An estimate's prices, without their signs, may add up to at most 10^16, and so may its hours. That
   keeps every total and difference within 64 bits.

@@ -123,10 +123,13 @@ difference are only tested.
   rules, and they all name one estimate and have different numbers.
 - Each file on the command line then reaches the report once, in order of supplement number, and has
   a comparison with the one before it. Otherwise there's no report.
-- If any file is malformed or rejected, the messages of all the files are gathered. The exit code is
-  2 if one is malformed, and 1 if not. It's 2 for files that don't belong together.
+- The report is then sent to standard output. The exit code is 0 if it was written, and 3 if not.
+- If any file is malformed or rejected, the messages of all the files are sent to standard error.
+  The exit code is 2 if one is malformed, and 1 if not.
+- The exit code is 2 if a file can't be read, or if each is sound but they don't belong together.
 
-Writing the messages to standard error, and the other exit codes, are only tested.
+What's said about files that can't be read or don't belong together, the file names in messages, and
+the exit code for wrong arguments are only tested.
 
 **The tests** compare whole reports with a plain model's, for generated histories of up to six
 revisions whose deductions are added, removed, repriced and turned around, and add up the printed

@@ -22,6 +22,8 @@ fn read_file(file: cli.File) -> revisions.File {
     any io.read_text(path, _) returned text { path == file.path() and text == result.text }
   }
 
+  claim if fails { io.read_text failed _ }
+
   revisions.File {
     name: printf.replace_control_chars(file.text()),
     text: io.read_text(file.path()),
@@ -40,6 +42,8 @@ fn read_files(names: [cli.File]) -> List<revisions.File> {
     }
   }
 
+  claim if fails { read_file failed _ }
+
   names.map(name => read_file(name))
 }
 
@@ -51,6 +55,10 @@ fn main() -> u8 {
     }
   }
 
+  // Nothing else stops a run short of the review, or of the report that the review allows.
+  claim cli.read<Options> failed _ or read_files failed _ or revisions.review called
+  claim after revisions.review(_) returned _ { io.write_stdout called }
+
   // There's at most one report, and it's of the revisions that the review accepted.
   claim io.write_stdout.calls.size <= 1
   claim before io.write_stdout(text) {
@@ -59,9 +67,17 @@ fn main() -> u8 {
 
   claim never uses Stdout except [io.write_stdout, cli.read, cli.report]
 
-  // The exit code tells how the review ended.
+  // A refusal's messages are all passed to standard error.
+  claim after revisions.review(_) failed (:rejected(messages) | :invalid(messages)) {
+    any io.print_error(text) returned _ { text == messages.join("\n") }
+  }
+
+  // The exit code tells how the run ended.
+  claim if read_files failed _ { result == 2 }
   claim if revisions.review failed :rejected(_) { result == 1 }
   claim if revisions.review failed :invalid(_) { result == 2 }
+  claim if io.write_stdout failed _ { result == 3 }
+  claim if io.write_stdout returned _ { result == 0 }
   claim if result == 0 { cli.read<Options> failed _ or io.write_stdout returned _ }
 
   options = cli.read<Options>("estdiff") catch e { return cli.report(e) }
