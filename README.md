@@ -87,14 +87,16 @@ The proofs cover every input, for runs that don't run out of memory or stop on a
 - Each numbered line reaches the estimate once, with its position and its text. Its hours and price
   are exactly the numbers in its last two columns, which have at most two decimal places. A
   deduction never adds to either.
+- A numbered line is for the panels and the operation in its second and third columns.
+- A line whose first word is `overlap` declares the two panels and the hours that it gives, and no
+  other line declares any.
 - The estimate has just the overlaps, the name and the supplement number that its lines give.
 - A file whose lines are all understood is malformed if, and only if, it doesn't have exactly one
   name and one number, gives an overlap different hours, or has amounts too large to add up.
 
 The rest of reading one line is only tested: which lines are understood, how one is split into
-columns, which panels and operation it names, and what an `estimate`, `supplement` or `overlap` line
-says. So it's only tested that case, spacing and the style of punctuation don't matter in a panel's
-name.
+columns and words, what an `estimate` or `supplement` line says, and which names are the same panel.
+So it's only tested that case, spacing and the style of punctuation don't matter in a panel's name.
 
 **The overlap rules**
 

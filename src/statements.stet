@@ -43,6 +43,24 @@ spec fn has_amounts_of(entry: Entry, text: Str) -> Bool {
     and spells(price, entry.amount.price.units)
 }
 
+// The pair is of the two panels that are named on either side of the text's +.
+spec fn names_pair(text: Str, pair: Pair) -> Bool {
+  text.cut('+') is (before, some(after))
+    and Name.read(before) is some(a)
+    and Name.read(after) is some(b)
+    and ((pair.first == a.panel and pair.second == b.panel)
+      or (pair.first == b.panel and pair.second == a.panel))
+}
+
+// The entry is for the panels and the operation in the line's second and third columns.
+spec fn has_subject_of(entry: Entry, text: Str) -> Bool {
+  columns(text) is [_, place, action, _, _] and match entry.subject {
+    :work(panel, operation) =>
+      Name.read(place)?.panel == panel and action.lower_ascii() == operation.name
+    :deduction(pair) => names_pair(place, pair) and action.equals_no_case_ascii("deduct")
+  }
+}
+
 pub fn read(line: Str) -> Statement {
   spec content = unicode.trim(line)
 
@@ -55,7 +73,20 @@ pub fn read(line: Str) -> Statement {
     (result is :entry(_, _)) == (content.size > 0 and '0' <= content[0] <= '9')
   }
 
-  claim if succeeds and result is :entry(entry, _) { has_amounts_of(entry, content) }
+  claim if succeeds and result is :entry(entry, _) {
+    has_amounts_of(entry, content) and has_subject_of(entry, content)
+  }
+
+  // A declaration is never taken for anything else, and has the panels and hours that are written.
+  claim if succeeds and result is not (:blank | :entry(_, _)) {
+    (result is :overlap(_, _, _)) == (cut_keyword(content).0.lower_ascii() == "overlap")
+  }
+
+  claim if succeeds and result is :overlap(pair, hours, _) {
+    columns(cut_keyword(content).1) is [place, written]
+      and names_pair(place, pair)
+      and spells(written, hours.units)
+  }
 
   // The harm: a deduction, or an overlap that calls for one, adds to the bill.
   claim if succeeds and result is :entry(entry, _) and entry.subject is :deduction(_) {
@@ -73,14 +104,19 @@ pub fn read(line: Str) -> Statement {
   if line.char_count() > max_line_chars { fail Mistake.too_long }
   if text[0].is_digit() { return read_entry(text) }
 
-  (keyword, after) = unicode.split_prefix_where(text, c => not c.is_space())
-  rest = unicode.trim(after)
+  (keyword, rest) = cut_keyword(text)
   match keyword.lower_ascii() {
     "estimate" => if rest.is_empty() { fail Mistake.missing_name } else { :name(rest) }
     "supplement" => :supplement(read_supplement(rest) else fail Mistake.bad_supplement)
     "overlap" => read_overlap(rest)
     else => fail Mistake.unknown_statement
   }
+}
+
+// Returns the first word, and what follows it.
+fn cut_keyword(text: Str) -> (Str, Str) {
+  (keyword, after) = unicode.split_prefix_where(text, c => not c.is_space())
+  (keyword, unicode.trim(after))
 }
 
 fn read_supplement(text: Str) -> Int? { Int.of(try text.parse_digits(10)) }
