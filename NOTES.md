@@ -5,18 +5,31 @@
 - **Must a deduction's price match its hours?** The spec gives no labor rate, and a paint line's
   price may include materials. So the hours must be exactly the declared ones, but the price only
   has to take something off, unless one of the two panels is painted at no charge. The adjuster
-  judges the amount.
+  judges the amount: 0.4 hours for a single cent is accepted. The alternative is a labor rate in
+  the file.
+- **May an overlap be larger than its panels' paint work?** It may, so deducting 40 hours from two
+  paint lines of 2 hours is accepted, and the total is negative. It could be rejected as a typo.
 - **May a supplement drop an overlap that an earlier revision declared?** Each revision is a complete
   estimate, so it's judged by its own declarations. The report says that the overlap was dropped,
-  and warns if both panels are still painted.
+  and warns if that revision paints both panels. There's no warning if one supplement drops it and a
+  later one paints the second panel. The alternative is that a declaration binds every later one.
 - **Should an overlap be refused if it names a panel that has no lines?** It isn't, since a shop may
   declare one before both panels need work. But a misspelled name, such as `hoood`, looks the same,
-  and then the deduction never becomes due.
+  and then the deduction never becomes due. So does a misspelled paint line, or one with a letter
+  that only looks right, such as a Cyrillic o. The report could instead list each overlap that isn't
+  due, with the panel that it found no paint for.
 - **May a panel have two paint lines?** Not if it overlaps another painted panel, since each line
-  would bill the shared labor and only one deduction is allowed. Otherwise it may.
+  would bill the shared labor and only one deduction is allowed. That goes for a clear coat or a
+  discount on its own paint line too. Otherwise it may.
 - **What about a deduction that isn't due,** because its overlap isn't declared or a panel isn't
   painted? It's rejected, since it often means that a panel's name is misspelled.
 - **Does blending count as painting?** No. Only `paint` makes a deduction due.
+- **Should a gap between digits tell two names apart?** It doesn't, so going from `clip 1-2` to
+  `clip 12` at the same price isn't listed. If it did, a stray space there could dodge a deduction.
+- **May a rejection leave out some of the lines at fault?** It doesn't: each overlap's message cites
+  every paint line of its panels. So a contrived file of 114 KB, where one panel has 2,000 paint
+  lines and 2,000 painted neighbors, prints 108 MB and needs 430 MB of memory. The alternative is to
+  cite the first few, and count the rest.
 
 ## Rules that must always hold
 
@@ -47,7 +60,6 @@
   removal and an addition. If several lines for the same work differ, they're paired in order of
   hours and then price.
 - Changes are listed by panel, ignoring its spaces, and then by operation.
-- Spacing never tells two panels apart, even between digits: `clip 1-2` is `clip 12`.
 - Invisible characters in a panel's name are ignored, and two apostrophes are a double quotation
   mark. Other punctuation counts, so `hood.` isn't `hood`.
 - A panel is shown in lower case, with straight quotation marks. If a file spaces its name in
@@ -59,6 +71,7 @@
 - The problems of all the files are shown together, and the exit code is 2 if any is malformed. A
   file that can't be read stops the run first. Whether the files belong together is only checked
   once none is malformed or rejected.
-- A control character other than a tab makes a file malformed, even in a comment.
+- A control character other than a tab makes a file malformed, even in a comment. So does a mark
+  that changes the direction of text.
 - An estimate's prices, without their signs, may add up to at most 10^16, and so may its hours. That
   keeps every total and difference within 64 bits.

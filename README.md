@@ -136,7 +136,8 @@ the exit code for wrong arguments are only tested.
 **The tests** compare whole reports with a plain model's, for generated histories of up to six
 revisions whose deductions are added, removed, repriced and turned around, and add up the printed
 rows. They compare the messages and cited lines with another model's, for up to four files with
-three overlaps each. They also run the built program on estimates of 100,000 lines.
+three overlaps each. They try every dash, quotation mark and invisible character in a panel's name,
+and run the built program on estimates of up to 150,000 lines, including lopsided ones.
 
 **Checked at run time.** Arithmetic is checked for overflow. That the limit on amounts rules one out
 is only tested, on the largest amounts.
