@@ -97,6 +97,8 @@ fn check_each(files: [File]) -> List<Revision> {
   var revisions = List<Revision>(), messages = List<Text>(), is_malformed = false
   for at, file in files {
     invariant is_malformed == any done in files[..at] { estimate_in(done) is none }
+
+    // The prover can do without this one, but it says why no file's messages are lost.
     invariant are_complaints_of(messages, files[..at])
     invariant if revisions.size == at {
       every i in 0..at { comes_from(revisions[i], files[i]) }

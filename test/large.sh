@@ -38,7 +38,9 @@ test "$(grep -c 'billed twice' err)" = 25000
 # One panel has many paint lines and many neighbors, none of which is painted.
 awk 'BEGIN {
   print "estimate LARGE\nsupplement 0"
-  for (i = 1; i <= 50000; i++) printf "overlap hood + panel %d | 0.4\n%d | hood | paint | 1 | 1\n", i, i
+  for (i = 1; i <= 50000; i++) {
+    printf "overlap hood + panel %d | 0.4\n%d | hood | paint | 1 | 1\n", i, i
+  }
 }' > hub
 timeout 20 "$PROGRAM" hub > out
 grep -qxF 'Accepted the original: 50,000.00 hours, 50,000.00' out
