@@ -2,13 +2,6 @@
 
 ## Open questions about the spec
 
-- **Must a deduction's price match its hours?** The spec gives no labor rate, and a paint line's
-  price may include materials. So the hours must be exactly the declared ones, but the price only
-  has to take something off, unless one of the two panels is painted at no charge. The adjuster
-  judges the amount: 0.4 hours for a single cent is accepted. The alternative is a labor rate in
-  the file.
-- **May an overlap be larger than its panels' paint work?** It may, so deducting 40 hours from two
-  paint lines of 2 hours is accepted, and the total is negative. It could be rejected as a typo.
 - **May a supplement drop an overlap that an earlier revision declared?** Each revision is a complete
   estimate, so it's judged by its own declarations. The report says that the overlap was dropped,
   and warns if that revision paints both panels. There's no warning if one supplement drops it and a
@@ -18,18 +11,6 @@
   and then the deduction never becomes due. So does a misspelled paint line, or one with a letter
   that only looks right, such as a Cyrillic o. The report could instead list each overlap that isn't
   due, with the panel that it found no paint for.
-- **May a panel have two paint lines?** Not if it overlaps another painted panel, since each line
-  would bill the shared labor and only one deduction is allowed. That goes for a clear coat or a
-  discount on its own paint line too. Otherwise it may.
-- **What about a deduction that isn't due,** because its overlap isn't declared or a panel isn't
-  painted? It's rejected, since it often means that a panel's name is misspelled.
-- **Does blending count as painting?** No. Only `paint` makes a deduction due.
-- **Should a gap between digits tell two names apart?** It doesn't, so going from `clip 1-2` to
-  `clip 12` at the same price isn't listed. If it did, a stray space there could dodge a deduction.
-- **May a rejection leave out some of the lines at fault?** It doesn't: each overlap's message cites
-  every paint line of its panels. So a contrived file of 114 KB, where one panel has 2,000 paint
-  lines and 2,000 painted neighbors, prints 108 MB and needs 430 MB of memory. The alternative is to
-  cite the first few, and count the rest.
 
 ## Rules that must always hold
 
@@ -48,6 +29,21 @@
 
 ## Other rules
 
+- Each revision is accepted or rejected by its own declarations, so a supplement may drop an
+  overlap.
+- Only `paint` makes a deduction due. Blending isn't painting, in a rule or in a warning.
+- A deduction's price only has to take something off, since the file gives no labor rate. So 0.4
+  hours for a single cent is accepted.
+- An overlap may be larger than its panels' paint work, even if that makes the total negative.
+- A second paint line is rejected where an overlap is due, even for a clear coat or a discount.
+  Elsewhere a panel may have several.
+- A deduction that isn't due is rejected, whether its overlap isn't declared or a panel isn't
+  painted.
+- Spacing never tells two names apart, even between digits. So going from `clip 1-2` to `clip 12` at
+  the same hours and price isn't a change.
+- A rejection cites every line at fault, however long that makes it. Each overlap's message has
+  every paint line of its panels.
+- A line of more than 500 characters is malformed, unless it's a comment or blank.
 - The files must all name the same estimate, ignoring case, and have different supplement numbers.
   The numbers may have gaps.
 - A pair may be declared again, either way around, with the same hours. Different hours make the

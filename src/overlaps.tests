@@ -54,6 +54,13 @@ test "a deduction takes something off the price, unless a panel is painted at no
   expect verdict([hood, "2 | roof | paint | 3.0 | 0", empty]).is_empty()
 }
 
+expect verdict([hood, roof, "3 | hood + roof | deduct | -0.4 | -0.01"]).is_empty()
+
+test "an overlap may be larger than its panels' paint work" {
+  lines = ["overlap hood + door | 40", hood, "2 | door | paint | 1 | 62"]
+  expect verdict(lines + ["3 | hood + door | deduct | -40 | -2480"]).is_empty()
+}
+
 test "a panel with two neighbors needs a deduction for each" {
   lines = ["overlap hood + door | 0.2", hood, roof, "5 | door | paint | 1 | 62", deduction]
   expect verdict(lines)
