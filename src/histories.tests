@@ -12,15 +12,18 @@ type Credit = Int where 1 <= it <= 200_000
 // What a line bills. `place` has no spaces, and amounts are in hundredths.
 data Row { place: Text, action: Text, hours: Int, cents: Int }
 
-data Repair { part: Part, tenths: Tenths, cents: Cents }
+// Any work but painting, which must never count as painting.
+type Action = repair | replace | blend | refit | align | inspect | sublet | supply
+
+data Job { part: Part, action: Action, tenths: Tenths, cents: Cents }
 data Overlap { tenths: Tenths = 2, credit: Credit = 1240, is_turned: Bool = false }
 
 // A deduction comes and goes with its overlap and its panels' paint.
-data Plan { repairs: List<Repair>, paint: Map<Part, Cents>, overlaps: Map<Neighbors, Overlap> }
+data Plan { jobs: List<Job>, paint: Map<Part, Cents>, overlaps: Map<Neighbors, Overlap> }
 
 type Edit =
-  | add_repair(Repair)
-  | drop_repair(Part)
+  | add_job(Job)
+  | drop_job(Part)
   | paint(Part, Cents)
   | drop_paint(Part)
   | declare(Neighbors, Overlap)
@@ -33,9 +36,9 @@ type History = List<Edits> where it.size <= 5
 
 fn Plan.apply(edit self, step: Edit) {
   match step {
-    :add_repair(repair) => @repairs.push(repair)
-    :drop_repair(part) => if @repairs.find_where(repair => repair.part == part) is some(at) {
-      _ = @repairs.remove(at)
+    :add_job(job) => @jobs.push(job)
+    :drop_job(part) => if @jobs.find_where(job => job.part == part) is some(at) {
+      _ = @jobs.remove(at)
     }
     :paint(part, cents) => @paint[part] = cents
     :drop_paint(part) => _ = @paint.swap_remove(part)
@@ -53,7 +56,7 @@ fn Plan.apply(edit self, step: Edit) {
 // The original has two deductions, so that most edits touch one.
 fn plans(history: [Edits]) -> List<Plan> {
   var plan = Plan {
-    repairs: Part.all.map(part => Repair { part, tenths: 1, cents: 620 }),
+    jobs: Part.all.map(part => Job { part, action: :repair, tenths: 1, cents: 620 }),
     paint: Map.of(Part.all, part => (part, Cents(12_400))),
     overlaps: Map.of_pairs([(Neighbors.door_hood, Overlap {}), (:hood_fender, Overlap {})]),
   }
@@ -83,10 +86,8 @@ fn Plan.file(self, supplement: Int, seed: u32) -> File {
     "",
     "# 1 | hood | paint | 1 | 1",
   ]
-  for repair in @repairs {
-    work.push(
-      "{repair.part.typed(edit rng)} | repair | 0.{repair.tenths} | {decimal(repair.cents)}"
-    )
+  for job in @jobs {
+    work.push("{job.part.typed(edit rng)} | {job.action} | 0.{job.tenths} | {decimal(job.cents)}")
   }
 
   for part, cents in @paint {
@@ -120,12 +121,12 @@ fn place(pair: Neighbors) -> Text {
 
 fn Plan.rows(self) -> List<Row> {
   var rows = List<Row>()
-  for repair in @repairs {
+  for job in @jobs {
     rows.push(Row {
-      place: repair.part.spelling.replace(" ", ""),
-      action: "repair",
-      hours: repair.tenths * 10,
-      cents: repair.cents,
+      place: job.part.spelling.replace(" ", ""),
+      action: job.action.name,
+      hours: job.tenths * 10,
+      cents: job.cents,
     })
   }
 
@@ -264,6 +265,13 @@ test "every three edits in a row to one deduction" {
   for n in 0..216 {
     check_report([[edits[n % 6]], [edits[n / 6 % 6]], [edits[n / 36]]], u32(n))
   }
+}
+
+test "no other work on a panel is taken for painting it" {
+  (part, action) = (each(Part.hood, Part.left_fender), each(Action.all))
+  instead: List<Edit> = [:drop_paint(part), :add_job(Job { part, action, tenths: 1, cents: 620 })]
+  check_report([instead], 0)
+  check_report([instead + [:drop_overlap(:hood_fender)]], 0)
 }
 
 test "turning a deduction around is never a change" (edits: Edits, pair: Neighbors, seed: u32) {

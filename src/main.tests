@@ -119,3 +119,40 @@ test "a report that can't be written isn't a success" with scenarios {
     expect process.wait_for_exit(1m) == 3
   })
 }
+
+// Writes the file s0 for the original, s1 for supplement 1, and so on.
+fn write_revision(supplement: Int, lines: [Str]) {
+  write_file("s{supplement}", "estimate CLM-7\nsupplement {supplement}\n{lines.join("\n")}\n")
+}
+
+const overlap = "overlap hood + left fender | 0.4"
+const hood = "1 | hood | paint | 2.8 | 173.60"
+const fender = "2 | left fender | paint | 2.2 | 136.40"
+const deduction = "3 | left fender + hood | deduct | -0.4 | -24.80"
+
+test "dropping an overlap gets no warning if one of its panels is only blended" with scenarios {
+  expected = """
+    Estimate CLM-7
+
+    From the original to supplement 1
+
+    Change   Panel               Operation  Hours    Price
+    removed  hood + left fender  deduct     +0.40   +24.80
+    added    left fender         blend      +1.10   +68.20
+    removed  left fender         paint      -2.20  -136.40
+
+    The overlap hood + left fender is no longer declared.
+
+                           Hours   Price
+    Total of the original   4.60  285.20
+    Net change             -0.70  -43.40
+    Total of supplement 1   3.90  241.80
+
+    """
+
+  scenarios.run(main, autostart: false, () => {
+    write_revision(0, [overlap, hood, fender, deduction])
+    write_revision(1, [hood, "2 | left fender | blend | 1.1 | 68.20"])
+    expect run_command("s0 s1") == CommandResult { stdout: expected }
+  })
+}
