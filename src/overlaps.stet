@@ -17,6 +17,19 @@ spec fn paint_lines(estimate: Estimate, panel: Panel) -> [Line] {
   lines_for(estimate, :work(panel, :paint))
 }
 
+pub spec fn paints(estimate: Estimate, panel: Panel) -> Bool {
+  paint_lines(estimate, panel).size > 0
+}
+
+// The panels that count toward making a deduction due.
+pub fn painted_panels(estimate: Estimate) -> Set<Panel> {
+  claim every panel: Panel { result.has(panel) == paints(estimate, panel) }
+
+  Set.of(estimate.lines.filter_map(line => {
+    if line.entry.subject is :work(panel, :paint) { panel } else { none }
+  }))
+}
+
 // Once both panels are painted, each is painted once, and there's one deduction, of the declared
 // hours. It takes something off the price, unless a panel is painted at no charge. Until both are
 // painted, there's no deduction.

@@ -71,10 +71,7 @@ fn comparison(before: Estimate, after: Estimate) -> Text {
 
 // A declaration costs nothing by itself, but dropping or shrinking one is a way to bill more.
 fn overlap_notes(before: Estimate, after: Estimate) -> List<Text> {
-  painted = Set.of(after.lines.filter_map(line => {
-    if line.entry.subject is :work(panel, :paint) { panel } else { none }
-  }))
-
+  painted = overlaps.painted_panels(after)
   var notes = List<(Pair, Text)>()
   for pair, overlap in after.overlaps {
     earlier = before.overlaps.get(pair)?.hours
