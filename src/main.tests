@@ -156,3 +156,76 @@ test "dropping an overlap gets no warning if one of its panels is only blended" 
     expect run_command("s0 s1") == CommandResult { stdout: expected }
   })
 }
+
+test "an overlap whose declaration is misspelled is listed" with scenarios {
+  expected = """
+    Estimate CLM-7
+
+    Accepted the original: 5.00 hours, 310.00
+
+    Overlaps not deducted in the original:
+      hoood + left fender, 0.40 hours: no paint line for hoood.
+
+    """
+
+  scenarios.run(main, autostart: false, () => {
+    write_revision(0, ["overlap hoood + left fender | 0.4", hood, fender])
+    expect run_command("s0") == CommandResult { stdout: expected }
+  })
+}
+
+test "an overlap whose paint line names the panel another way is listed" with scenarios {
+  expected = """
+    Estimate CLM-7
+
+    From the original to supplement 1
+
+    Change  Panel      Operation  Hours    Price
+    added   lt fender  paint      +2.20  +136.40
+
+                           Hours    Price
+    Total of the original   4.80   297.60
+    Net change             +2.20  +136.40
+    Total of supplement 1   7.00   434.00
+
+    Overlaps not deducted in supplement 1:
+      hood + left fender, 0.40 hours: no paint line for left fender.
+
+    """
+
+  scenarios.run(main, autostart: false, () => {
+    write_revision(0, [overlap, hood, "4 | left fender | repair | 2 | 124.00"])
+    write_revision(1, [
+      overlap,
+      hood,
+      "4 | left fender | repair | 2 | 124.00",
+      "5 | LT fender | paint | 2.2 | 136.40",
+    ])
+    expect run_command("s0 s1") == CommandResult { stdout: expected }
+  })
+}
+
+test "an overlap is listed if one of its panels is only blended" with scenarios {
+  expected = """
+    Estimate CLM-7
+
+    Accepted supplement 3: 3.60 hours, 223.20
+
+    Overlaps not deducted in supplement 3:
+      hood + left fender, 0.40 hours: no paint line for hood.
+
+    """
+
+  scenarios.run(main, autostart: false, () => {
+    write_revision(3, [overlap, "1 | hood | blend | 1.4 | 86.80", fender])
+    expect run_command("s3") == CommandResult { stdout: expected }
+  })
+}
+
+test "a rejected run has no list" with scenarios {
+  scenarios.run(main, autostart: false, () => {
+    write_revision(0, [overlap, "overlap hood + roof | 0.2", hood, fender])
+    expect run_command("s0") is CommandResult { exit_code: 1, stdout: "", stderr, .. }
+      and stderr.contains("billed twice")
+  })
+}
