@@ -206,6 +206,16 @@ fn expected_note(before: Plan, after: Plan, pair: Neighbors) -> Text? {
   "The overlap {place(pair)} {news}."
 }
 
+// What the list at the end of the report says about a pair.
+fn expected_row(all: [Plan], pair: Neighbors) -> Text? {
+  last = all[all.size - 1]
+  overlap = try last.overlaps.get(pair)
+  if last.paints_both(pair) { return none }
+  unpainted = [pair.first, pair.second].filter(part => not last.paint.has(part))
+  names = unpainted.map(part => part.spelling).join(" or ")
+  "{place(pair)}, 0.{overlap.tenths}0 hours: no paint line for {names}."
+}
+
 fn expected_report(all: [Plan]) -> Text {
   var lines: List<Text> = ["Estimate A"]
   for at in 1..all.size {
@@ -230,7 +240,12 @@ fn expected_report(all: [Plan]) -> Text {
     )
   }
 
-  lines.join("\n")
+  rows = Neighbors.all.filter_map(pair => expected_row(all, pair))
+  if not rows.is_empty() {
+    lines.push("Overlaps not deducted in {title(all.size - 1)}:")
+  }
+
+  (lines + rows).join("\n")
 }
 
 fn check_report(history: [Edits], seed: u32) {

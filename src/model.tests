@@ -109,3 +109,36 @@ test "every small case of an overlap, named either way around" {
     }
   }
 }
+
+// The name with a letter left out, doubled or made a Cyrillic o, in each place.
+fn misspellings(name: Str) -> List<Text> {
+  var all = List<Text>()
+  for at in 0..name.size {
+    for typed in ["", name[at..at + 1].repeat(2), "\u{43e}"] {
+      all.push("{name[..at]}{typed}{name[at + 1..]}")
+    }
+  }
+
+  all
+}
+
+test "no slip in a panel's name loses a deduction without my being told" {
+  for at in 0..4 {
+    right: List<Text> = ["hood", "roof", "hood", "roof"]
+    for wrong in misspellings(right[at]) {
+      var names = copy right
+      names[at] = wrong
+      text = """
+        estimate A
+        supplement 1
+        overlap {names[0]} + {names[1]} | 0.4
+        1 | {names[2]} | paint | 2 | 124
+        2 | {names[3]} | paint | 3 | 186
+        """
+
+      pair = names[..2].sorted().join(" + ")
+      expect report.render(revisions.review([File { name: "f", text }]))
+        .ends_with("\n  {pair}, 0.40 hours: no paint line for {names[at % 2]}.\n")
+    }
+  }
+}
