@@ -6,11 +6,6 @@
   estimate, so it's judged by its own declarations. The report says that the overlap was dropped,
   and warns if that revision paints both panels. There's no warning if one supplement drops it and a
   later one paints the second panel. The alternative is that a declaration binds every later one.
-- **Should an overlap be refused if it names a panel that has no lines?** It isn't, since a shop may
-  declare one before both panels need work. But a misspelled name, such as `hoood`, looks the same,
-  and then the deduction never becomes due. So does a misspelled paint line, or one with a letter
-  that only looks right, such as a Cyrillic o. The report could instead list each overlap that isn't
-  due, with the panel that it found no paint for.
 
 ## Rules that must always hold
 
@@ -26,6 +21,8 @@
 6. A line that can't be understood is reported, and never skipped or rounded.
 7. Each line of work in a file is counted once, and each file that I give is in the report once, in
    order of supplement number.
+8. In an accepted run, each overlap that the last revision declares is either deducted exactly once
+   or on the list of overlaps not deducted, and never both.
 
 ## Other rules
 
@@ -63,7 +60,11 @@
   revision, and others as in the later.
 - Overlaps that are newly declared, altered or dropped are noted below the changes. They have no
   effect on totals.
-- With three or more revisions, the report ends with the overall difference from first to last.
+- With three or more revisions, the comparisons are followed by the overall difference from first to
+  last.
+- The list of overlaps not deducted has each pair once. Its rows, and the panels in a pair, are
+  ordered by name, ignoring spaces, as the notes on overlaps are. Panels are spelled as in the last
+  revision.
 - The problems of all the files are shown together, and the exit code is 2 if any is malformed. A
   file that can't be read stops the run first. Whether the files belong together is only checked
   once none is malformed or rejected.

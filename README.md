@@ -76,6 +76,23 @@ it's a comment or blank.
 and there's exactly one deduction. It has the declared hours, and takes something off the price,
 unless a panel is painted at no charge. No other deduction is allowed.
 
+## Overlaps that weren't deducted
+
+**A misspelled name can't be detected.** To the program, `hoood` and `LT fender` are just other
+panels, so no deduction is due and the revision is accepted. The place to look for one is the list
+that ends the report:
+
+```
+Overlaps not deducted in supplement 2:
+  hoood + right fender, 0.20 hours: no paint line for hoood.
+  roof + trunk, 0.30 hours: no paint line for roof or trunk.
+```
+
+The list is about the highest-numbered revision given, even if that's the only one. It has each
+overlap that this revision declares and that isn't due, with the panels that have no paint line.
+
+It doesn't affect the exit code, and it's left out if there's nothing to list.
+
 ## What's proved, and what's tested
 
 The proofs cover every input, for runs that don't run out of memory or stop on an overflow.

@@ -4,15 +4,16 @@ import ./changes { Change }
 import ./estimates { Amount, Estimate }
 import ./overlaps { Accepted }
 import ./panels { Pair, Spellings }
+import ./undeducted
 
-// Compares each revision with the one before it.
+// Compares each revision with the one before it, and then lists the overlaps that weren't deducted.
 pub fn render(revisions: [Accepted]) -> Text {
   require not revisions.is_empty()
 
   // This ties the text to the claims on `sections_of`.
-  claim result == sections_of(revisions).join("\n")
+  claim result == sections_of(revisions).join("\n") + undeducted_list(revisions)
 
-  sections_of(revisions).join("\n")
+  sections_of(revisions).join("\n") + undeducted_list(revisions)
 }
 
 fn sections_of(revisions: [Accepted]) -> List<Text> {
@@ -93,6 +94,23 @@ fn overlap_notes(before: Estimate, after: Estimate) -> List<Text> {
   }
 
   notes.sorted().map(((_, note)) => "The overlap {note}.")
+}
+
+// Starts with its own blank line, so that it adds nothing if there are no rows.
+fn undeducted_list(revisions: [Accepted]) -> Text {
+  require not revisions.is_empty()
+
+  rows = undeducted.rows(revisions)
+  if rows.is_empty() { return "" }
+
+  paid = revisions[revisions.size - 1].estimate
+  var text = "\nOverlaps not deducted in {title(paid)}:\n"
+  for row in rows {
+    reason = "no paint line for {row.unpainted.map(panel => paid.spellings.of(panel)).join(" or ")}"
+    text.add("  {paid.spellings.of_pair(row.pair)}, {plain(row.hours)} hours: {reason}.\n")
+  }
+
+  text
 }
 
 fn change_table(listed: [Change], earlier: Spellings, later: Spellings) -> Text {
