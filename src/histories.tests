@@ -209,11 +209,15 @@ fn expected_note(before: Plan, after: Plan, pair: Neighbors) -> Text? {
 // What the list at the end of the report says about a pair.
 fn expected_row(all: [Plan], pair: Neighbors) -> Text? {
   last = all[all.size - 1]
-  overlap = try last.overlaps.get(pair)
-  if last.paints_both(pair) { return none }
+  at = try all.find_last_where(plan => plan.overlaps.has(pair))
   unpainted = [pair.first, pair.second].filter(part => not last.paint.has(part))
-  names = unpainted.map(part => part.spelling).join(" or ")
-  "{place(pair)}, 0.{overlap.tenths}0 hours: no paint line for {names}."
+  reason = match (last.overlaps.has(pair), last.paints_both(pair)) {
+    (true, false) => "no paint line for {unpainted.map(part => part.spelling).join(" or ")}"
+    (false, true) => "BOTH PANELS ARE PAINTED, but it was last declared in {title(at)}"
+    else => return none
+  }
+
+  "{place(pair)}, 0.{all[at].overlaps[pair].tenths}0 hours: {reason}."
 }
 
 fn expected_report(all: [Plan]) -> Text {
@@ -292,4 +296,25 @@ test "no other work on a panel is taken for painting it" {
 test "turning a deduction around is never a change" (edits: Edits, pair: Neighbors, seed: u32) {
   text = printed(plans([edits, [:turn_around(pair)]])[1..], seed)
   expect text.contains("\nNo lines changed.\n") and not text.contains("The overlap")
+}
+
+// The harm, without the model's idea of the list. Any of the revisions may be left out.
+test "once any revision declares an overlap, painting both panels is deducted or warned of" (
+  history: History,
+  left_out: u8,
+  seed: u32,
+) {
+  all = plans(history)
+  given = List
+    .filled_by(all.size, at => Int(at))
+    .filter(at => at == all.size - 1 or (left_out >> at) % 2 == 0)
+    .map(at => all[at])
+  last = given[given.size - 1]
+  list = bare((printed(given, seed).cut_text("Overlaps not deducted").1 else "").lines())
+  for pair in Neighbors.all {
+    if not last.paints_both(pair) or not given.any(plan => plan.overlaps.has(pair)) { continue }
+    deductions = last.rows().count(row => row.place == place(pair))
+    warnings = list.count(row => row.starts_with(place(pair)) and row.contains("BOTHPANELS"))
+    expect deductions + warnings == 1
+  }
 }
