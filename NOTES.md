@@ -2,10 +2,7 @@
 
 ## Open questions about the spec
 
-- **May a supplement drop an overlap that an earlier revision declared?** Each revision is a complete
-  estimate, so it's judged by its own declarations. The report says that the overlap was dropped,
-  and warns if that revision paints both panels. There's no warning if one supplement drops it and a
-  later one paints the second panel. The alternative is that a declaration binds every later one.
+None.
 
 ## Rules that must always hold
 
@@ -23,6 +20,8 @@
    order of supplement number.
 8. In an accepted run, each overlap that the last revision declares is either deducted exactly once
    or on the list of overlaps not deducted, and never both.
+9. If the last revision paints both panels of an overlap that any revision I gave declares, it's
+   deducted, or the run is refused, or the list warns me.
 
 ## Other rules
 

@@ -84,12 +84,18 @@ that ends the report:
 
 ```
 Overlaps not deducted in supplement 2:
+  hood + left fender, 0.40 hours: BOTH PANELS ARE PAINTED, but it was last declared in the original.
   hoood + right fender, 0.20 hours: no paint line for hoood.
   roof + trunk, 0.30 hours: no paint line for roof or trunk.
 ```
 
-The list is about the highest-numbered revision given, even if that's the only one. It has each
-overlap that this revision declares and that isn't due, with the panels that have no paint line.
+The list is about the highest-numbered revision given, even if that's the only one. It has:
+
+- each overlap that this revision declares and that isn't due, with the panels that have no paint
+  line.
+- each overlap that only earlier revisions declare, if this one paints both panels, with the hours
+  of the latest to declare it. It's listed even if a note above has warned of it. Only the files
+  that are given count, so give them all.
 
 It doesn't affect the exit code, and it's left out if there's nothing to list.
 

@@ -106,7 +106,13 @@ fn undeducted_list(revisions: [Accepted]) -> Text {
   paid = revisions[revisions.size - 1].estimate
   var text = "\nOverlaps not deducted in {title(paid)}:\n"
   for row in rows {
-    reason = "no paint line for {row.unpainted.map(panel => paid.spellings.of(panel)).join(" or ")}"
+    reason = match row.reason {
+      :not_due(unpainted) =>
+        "no paint line for {unpainted.map(panel => paid.spellings.of(panel)).join(" or ")}"
+      :dropped(at) =>
+        "BOTH PANELS ARE PAINTED, but it was last declared in {title(revisions[at].estimate)}"
+    }
+
     text.add("  {paid.spellings.of_pair(row.pair)}, {plain(row.hours)} hours: {reason}.\n")
   }
 

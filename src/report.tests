@@ -114,6 +114,23 @@ test "a panel is spelled as in the revision that has the line or the overlap" {
     """)
 }
 
+test "the list is spelled as in the last revision, and ordered and written as the notes are" {
+  before = revision(1, ["overlap left fender + a pillar | 1200"])
+  after = revision(2, [
+    "overlap Rear-Door + abs module | 0.5",
+    "1 | APillar | paint | 1 | 62",
+    "2 | leftfender | paint | 1 | 62",
+  ])
+
+  expect render([before, after]).ends_with("""
+
+    Overlaps not deducted in supplement 2:
+      abs module + rear door, 0.50 hours: no paint line for abs module or rear door.
+      apillar + leftfender, 1,200.00 hours: BOTH PANELS ARE PAINTED, but it was last declared in supplement 1.
+
+    """)
+}
+
 test "the largest swings between revisions are printed to the cent" {
   owed = ["1 | a | supply | 10000000000000000 | 9999999999999999.99", "2 | b | supply | 0 | 0.01"]
   credited = ["1 | c | supply | 0 | -10000000000000000"]
