@@ -44,3 +44,10 @@ awk 'BEGIN {
 }' > hub
 timeout 20 "$PROGRAM" hub > out
 grep -qxF 'Accepted the original: 50,000.00 hours, 50,000.00' out
+test "$(grep -c '^  hood + panel .* no paint line for panel ' out)" = 50000
+
+# The chain's overlaps are dropped, and it's painted again after a thousand empty revisions.
+for n in $(seq 3 1002); do printf 'estimate LARGE\nsupplement %d\n' "$n" > "empty$n"; done
+estimate 1003 0 | grep -v -e '^overlap' -e deduct > dropped
+timeout 20 "$PROGRAM" s0 s1 empty* dropped > out
+test "$(grep -c '^  panel .* last declared in supplement 1\.$' out)" = 25000
