@@ -142,6 +142,19 @@ That's proved of the list of changes, and not of the printed table. The table, i
 removal and an addition as one change, the notes on declarations, the printed totals and the overall
 difference are only tested.
 
+**The overlaps that weren't deducted**
+
+- Each overlap that the last revision declares is either deducted exactly once or listed once, and
+  never both.
+- If the last revision paints both panels of an overlap that any of the revisions declares, it's
+  deducted or listed with a warning. Nothing else is listed.
+- Each row has the hours of the latest declaration, and either just the panels that have no paint
+  line or the latest revision to declare it. The rows are in order of their pairs.
+- Only a `paint` line counts as painting, so blending doesn't.
+
+That's proved of the rows, and not of their text. That they're all printed, their words and the
+spelling of their panels are only tested.
+
 **The whole run**
 
 - Files that can be read are accepted if, and only if, each is well formed and follows the overlap
@@ -158,9 +171,11 @@ the exit code for wrong arguments are only tested.
 
 **The tests** compare whole reports with a plain model's, for generated histories of up to six
 revisions whose deductions are added, removed, repriced and turned around, and add up the printed
-rows. They compare the messages and cited lines with another model's, for up to four files with
-three overlaps each. They try every dash, quotation mark and invisible character in a panel's name,
-and run the built program on estimates of up to 150,000 lines, including lopsided ones.
+rows. The histories have every operation, and overlaps that are dropped or aren't due. The tests
+compare the messages and cited lines with another model's, for up to four files with three overlaps
+each. They try every dash, quotation mark and invisible character in a panel's name, misspell each
+letter of an overlap's names, and run the built program on estimates of up to 150,000 lines,
+including lopsided ones.
 
 **Checked at run time.** Arithmetic is checked for overflow. That the limit on amounts rules one out
 is only tested, on the largest amounts.

@@ -1,7 +1,7 @@
 // The overlaps that weren't deducted from the revision that's paid, which is the last. The overlap
 // rules allow them, but each could hide shared paint work that's billed twice.
-import ./estimates { Hours }
-import ./overlaps { Accepted }
+import ./estimates { Estimate, Hours }
+import ./overlaps { Accepted, paints }
 import ./panels { Pair, Panel }
 
 pub type Reason =
@@ -10,9 +10,49 @@ pub type Reason =
 
 pub data Row { pair: Pair, hours: Hours, reason: Reason }
 
-// Returns the rows in order of their pairs.
+spec fn declares(revision: Accepted, pair: Pair) -> Bool { revision.estimate.overlaps.has(pair) }
+
+spec fn paints_both(estimate: Estimate, pair: Pair) -> Bool {
+  paints(estimate, pair.first) and paints(estimate, pair.second)
+}
+
+spec fn is_latest_to_declare(revisions: [Accepted], at: Int, pair: Pair) -> Bool {
+  0 <= at < revisions.size
+    and declares(revisions[at], pair)
+    and every later in at + 1..revisions.size { not declares(revisions[later], pair) }
+}
+
+spec fn belongs_on_list(revisions: [Accepted], pair: Pair) -> Bool {
+  require revisions.size > 0
+
+  paid = revisions[revisions.size - 1]
+  if declares(paid, pair) { return not paints_both(paid.estimate, pair) }
+  paints_both(paid.estimate, pair) and any revision in revisions { declares(revision, pair) }
+}
+
+// The row has the right reason, and the hours of its pair's latest declaration.
+spec fn is_accurate(row: Row, revisions: [Accepted]) -> Bool {
+  require revisions.size > 0
+
+  paid = revisions[revisions.size - 1].estimate
+  match row.reason {
+    :not_due(unpainted) => paid.overlaps.get(row.pair)?.hours == row.hours
+      and unpainted == [row.pair.first, row.pair.second].filter(panel => not paints(paid, panel))
+    :dropped(at) => at < revisions.size - 1
+      and is_latest_to_declare(revisions, at, row.pair)
+      and revisions[at].estimate.overlaps[row.pair].hours == row.hours
+  }
+}
+
 pub fn rows(revisions: [Accepted]) -> List<Row> {
   require not revisions.is_empty()
+
+  claim every pair: Pair {
+    result.count(row => row.pair == pair) == if belongs_on_list(revisions, pair) { 1 } else { 0 }
+  }
+
+  claim every row in result { is_accurate(row, revisions) }
+  claim every at in 1..result.size { result[at - 1].pair <= result[at].pair }
 
   last = revisions.size - 1
   painted = overlaps.painted_panels(revisions[last].estimate)
@@ -31,8 +71,35 @@ pub fn rows(revisions: [Accepted]) -> List<Row> {
   found
 }
 
+// The harm: an overlap is neither deducted nor listed, or I'm told that a deducted one wasn't.
+pub proof fn declared_overlap_is_deducted_or_listed(revisions: [Accepted], pair: Pair) {
+  require revisions.size > 0, revisions[revisions.size - 1].estimate.overlaps.has(pair)
+
+  spec lines = revisions[revisions.size - 1].estimate.lines
+  claim lines.count(line => line.entry.subject == :deduction(pair))
+      + rows(revisions).count(row => row.pair == pair)
+    == 1
+}
+
+// The harm: a shop gets out of a deduction by dropping its overlap, and I'm not warned.
+pub proof fn shared_labor_is_deducted_or_warned_of(revisions: [Accepted], at: Size, pair: Pair) {
+  require at < revisions.size, revisions[at].estimate.overlaps.has(pair)
+
+  spec lines = revisions[revisions.size - 1].estimate.lines
+  claim if lines.any(line => line.entry.subject == :work(pair.first, :paint))
+      and lines.any(line => line.entry.subject == :work(pair.second, :paint)) {
+    lines.count(line => line.entry.subject == :deduction(pair)) == 1
+      or any row in rows(revisions) { row.pair == pair and row.reason is :dropped(_) }
+  }
+}
+
 // For each pair that's ever declared, the position of the latest revision to declare it.
 fn latest_declarations(revisions: [Accepted]) -> Map<Pair, Size> {
+  claim every pair, at in result { is_latest_to_declare(revisions, at, pair) }
+  claim every revision in revisions {
+    every pair, _ in revision.estimate.overlaps { result.has(pair) }
+  }
+
   var latest = Map<Pair, Size>()
   for at, revision in revisions {
     for pair, _ in revision.estimate.overlaps { latest[pair] = at }
