@@ -58,7 +58,7 @@ None.
   several ways, the one with the most words is shown. A removed line is spelled as in the earlier
   revision, and others as in the later.
 - Overlaps that are newly declared, altered or dropped are noted below the changes. They have no
-  effect on totals.
+  effect on totals. The note on a dropped one warns if that revision paints both panels.
 - With three or more revisions, the comparisons are followed by the overall difference from first to
   last.
 - The list of overlaps not deducted has each pair once. Its rows, and the panels in a pair, are

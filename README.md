@@ -25,8 +25,8 @@ Total of supplement 1  10.80  1,703.75
 ```
 
 Give the files in any order. Each is compared with the one before it by supplement number, and a
-single file is just checked and totaled. If any is rejected, there's no report, and standard error
-cites the lines:
+single file is checked and totaled. The report ends with any overlaps that weren't deducted. If a
+revision is rejected, there's no report, and standard error cites the lines:
 
     tmp/main examples/supplement-1.txt examples/supplement-2.txt
 
