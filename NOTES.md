@@ -2,7 +2,9 @@
 
 ## Open questions about the spec
 
-None.
+- **Should the list also have a dropped overlap whose panels aren't both painted?** It doesn't, as
+  the owner asked. But then a misspelling can still go unlisted: a shop drops `hood + left fender`
+  and paints `hood` and `LT fender`. All that shows is the note that it's no longer declared.
 
 ## Rules that must always hold
 
@@ -29,7 +31,8 @@ None.
   overlap.
 - Only `paint` makes a deduction due. Blending isn't painting, in a rule or in a warning.
 - A deduction's price only has to take something off, since the file gives no labor rate. So 0.4
-  hours for a single cent is accepted.
+  hours for a single cent is accepted. It needn't take anything off if a panel is painted at no
+  charge.
 - An overlap may be larger than its panels' paint work, even if that makes the total negative.
 - A second paint line is rejected where an overlap is due, even for a clear coat or a discount.
   Elsewhere a panel may have several.

@@ -97,7 +97,9 @@ The list is about the highest-numbered revision given, even if that's the only o
   of the latest to declare it. It's listed even if a note above has warned of it. Only the files
   that are given count, so give them all.
 
-It doesn't affect the exit code, and it's left out if there's nothing to list.
+It doesn't affect the exit code, and it's left out if there's nothing to list. A misspelling won't
+show there once its overlap is dropped, so also read the notes on overlaps that are no longer
+declared.
 
 ## What's proved, and what's tested
 
