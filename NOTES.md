@@ -2,9 +2,7 @@
 
 ## Open questions about the spec
 
-- **Should the list also have a dropped overlap whose panels aren't both painted?** It doesn't, as
-  the owner asked. But then a misspelling can still go unlisted: a shop drops `hood + left fender`
-  and paints `hood` and `LT fender`. All that shows is the note that it's no longer declared.
+None.
 
 ## Rules that must always hold
 
@@ -24,15 +22,23 @@
    or on the list of overlaps not deducted, and never both.
 9. If the last revision paints both panels of an overlap that any revision I gave declares, it's
    deducted, or the run is refused, or the list warns me.
+10. With rates, Work, Rate and Parts add up to the price, to the cent, on every change and on Net
+    change. The breakdown adds up to its revision's total.
+11. In an accepted revision with rates, each deduction takes off at least its labor, or the cheaper
+    paint line's price if that's less.
+12. Files without rates get the report and the exit code that they got before there were rates.
 
 ## Other rules
 
 - Each revision is accepted or rejected by its own declarations, so a supplement may drop an
-  overlap.
+  overlap. Unless the last revision paints both of its panels, the note that it's no longer declared
+  is enough, and it isn't on the list of overlaps not deducted.
 - Only `paint` makes a deduction due. Blending isn't painting, in a rule or in a warning.
-- A deduction's price only has to take something off, since the file gives no labor rate. So 0.4
-  hours for a single cent is accepted. It needn't take anything off if a panel is painted at no
-  charge.
+- Without rates, a deduction's price only has to take something off. So 0.4 hours for a single cent
+  is accepted. With or without them, it needn't take anything off if a panel is painted at no charge
+  or as a credit.
+- With rates, a deduction that takes off too little, or nothing, gets a message with the least
+  amount, which cites the paint rate too. If its overlap has another fault, only that is reported.
 - An overlap may be larger than its panels' paint work, even if that makes the total negative.
 - A second paint line is rejected where an overlap is due, even for a clear coat or a discount.
   Elsewhere a panel may have several.
@@ -44,7 +50,9 @@
   every paint line of its panels.
 - A line of more than 500 characters is malformed, unless it's a comment or blank.
 - The files must all name the same estimate, ignoring case, and have different supplement numbers.
-  The numbers may have gaps.
+  The numbers may have gaps. Either all of them have rates or none does.
+- A rate that's given twice makes the file malformed, even if it's the same both times. A missing
+  rate is named, once the other one's line is understood.
 - A pair may be declared again, either way around, with the same hours. Different hours make the
   file malformed, and so does an overlap of zero hours or of a panel with itself.
 - A third decimal place makes a line malformed even if it's zero, since `1.500` may mean 1,500.
@@ -62,15 +70,17 @@
   revision, and others as in the later.
 - Overlaps that are newly declared, altered or dropped are noted below the changes. They have no
   effect on totals. The note on a dropped one warns if that revision paints both panels.
+- Each changed rate gets a note, body first, just ahead of the notes on overlaps.
 - With three or more revisions, the comparisons are followed by the overall difference from first to
-  last.
+  last. That's in hours and price alone, even with rates, and comes before the breakdown.
 - The list of overlaps not deducted has each pair once. Its rows, and the panels in a pair, are
   ordered by name, ignoring spaces, as the notes on overlaps are. Panels are spelled as in the last
   revision.
 - The problems of all the files are shown together, and the exit code is 2 if any is malformed. A
-  file that can't be read stops the run first. Whether the files belong together is only checked
-  once none is malformed or rejected.
+  file that can't be read stops the run first. Whether the files belong together, which
+  includes whether only some have rates, is only checked once none is malformed or rejected.
 - A control character other than a tab makes a file malformed, even in a comment. So does a mark
   that changes the direction of text.
 - An estimate's prices, without their signs, may add up to at most 10^16, and so may its hours. That
-  keeps every total and difference within 64 bits.
+  keeps every total and difference within 64 bits. With rates, the limit on its hours is 1,000,000.
+  Deductions count toward these limits, and the declarations of overlaps don't.
