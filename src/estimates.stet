@@ -49,9 +49,17 @@ pub data Line { entry: Entry, source: Source }
 // The hours to deduct when both panels of a pair are painted.
 pub data Overlap { hours: Hours, source: Source }
 
+// The kinds of labor, each of which has its own rate.
+pub type Trade = body | paint
+
+pub type HourlyPrice = Money where 1 <= it <= 9999.99
+pub data Rate { per_hour: HourlyPrice, source: Source }
+pub data Rates { body: Rate, paint: Rate }
+
 pub data Estimate {
   name: Text,
   supplement: Int,  // The original estimate is supplement 0.
+  rates: Rates?,
   overlaps: Map<Pair, Overlap>,
   lines: List<Line>,
   spellings: Spellings,

@@ -69,7 +69,7 @@ test "the problems of every file are shown" with scenarios {
     write_file("bad", "estimate CLM-20417\nsupplement 3\nhello")
     expect run_command("s2 s0 bad") == CommandResult {
       exit_code: 2,
-      stderr: "{rejection}bad: expected estimate, supplement, overlap or a numbered line\n  bad:3: hello\n",
+      stderr: "{rejection}bad: expected estimate, supplement, rate, overlap or a numbered line\n  bad:3: hello\n",
     }
   })
 }
@@ -366,5 +366,15 @@ test "an overlap that's dropped, and then declared again and deducted, isn't lis
     write_revision(1, [hood, fender])
     write_revision(2, [overlap, hood, fender, deduction])
     expect run_command("s0 s1 s2") == CommandResult { stdout: expected }
+  })
+}
+
+test "a file with only one of the rates is malformed" with scenarios {
+  scenarios.run(main, autostart: false, () => {
+    write_revision(0, ["rate body | 62.00", "1 | hood | repair | 1.0 | 62.00"])
+    expect run_command("s0") == CommandResult {
+      exit_code: 2,
+      stderr: "s0: expected exactly one line of the form: rate paint | PRICE\n",
+    }
   })
 }

@@ -1,7 +1,7 @@
 // Reads a whole estimate from the text of its file.
 part parser_spec
 
-import ./estimates { Entry, Estimate, Hours, Line, Overlap, Source }
+import ./estimates { Entry, Estimate, HourlyPrice, Hours, Line, Overlap, Rate, Rates, Source }
 import ./panels { Pair, Spellings }
 import ./problems { Problem }
 import ./statements { Statement }
@@ -12,10 +12,15 @@ pub data Malformed { problems: List<Problem> }
 // must its hours. Then no total or difference of two estimates can overflow 64 bits.
 const max_volume = 1_000_000_000_000_000_000
 
+// With rates, its hours may add up to only this many hundredths, so that labor can't overflow.
+const max_rated_hours = 100_000_000
+
 // What has been read so far.
 type Draft {
   names: List<(Text, Source)> = [],
   supplements: List<(Int, Source)> = [],
+  body_rates: List<(HourlyPrice, Source)> = [],
+  paint_rates: List<(HourlyPrice, Source)> = [],
   overlaps: Map<Pair, Overlap> = Map(),
   lines: List<Line> = [],
   spellings: Spellings = Spellings.new(),
@@ -71,16 +76,33 @@ pub fn parse(text: Str) -> Estimate {
     proof { kept_declarations_agree(draft.overlaps, file[..index + 1]) }
   }
 
-  Draft { names, supplements, overlaps, lines, spellings, problems: found } = take draft
+  Draft {
+    names,
+    supplements,
+    body_rates,
+    paint_rates,
+    overlaps,
+    lines,
+    spellings,
+    problems: found,
+  } = take draft
+
   var problems = found
   name = only("estimate NAME", names, edit problems)
   supplement = only("supplement NUMBER", supplements, edit problems)
+  rates = both_rates(body_rates, paint_rates, edit problems)
   if is_too_large(lines) {
     problems.push(Problem { message: "the hours or prices are too large to add up" })
   }
 
+  if rates is not none and hours_volume(lines) > max_rated_hours {
+    problems.push(Problem {
+      message: "with rates, the lines' hours may add up to at most 1,000,000, ignoring signs",
+    })
+  }
+
   if problems.is_empty() and name is some(known_name) and supplement is some(number) {
-    return Estimate { name: known_name, supplement: number, overlaps, lines, spellings }
+    return Estimate { name: known_name, supplement: number, rates, overlaps, lines, spellings }
   }
 
   fail Malformed { problems }
@@ -96,6 +118,8 @@ fn Draft.add(edit self, line: Str, take source: Source) {
     :blank => {}
     :name(name) => @names.push((name, source))
     :supplement(number) => @supplements.push((number, source))
+    :rate(:body, per_hour) => @body_rates.push((per_hour, source))
+    :rate(:paint, per_hour) => @paint_rates.push((per_hour, source))
     :overlap(pair, hours, panel_names) => {
       for name in panel_names { @spellings.note(name) }
       @declare(pair, Overlap { hours, source })
@@ -129,11 +153,30 @@ fn only<T: Copy>(form: Str, found: [(T, Source)], edit problems: List<Problem>) 
   none
 }
 
+// A file gives each rate once, or neither. Anything else adds a problem.
+fn both_rates(
+  body: [(HourlyPrice, Source)],
+  paint: [(HourlyPrice, Source)],
+  edit problems: List<Problem>,
+) -> Rates? {
+  if body.is_empty() and paint.is_empty() { return none }
+  body_price = only("rate body | PRICE", body, edit problems)
+  paint_price = only("rate paint | PRICE", paint, edit problems)
+  Rates {
+    body: Rate { per_hour: try body_price, source: body[0].1 },
+    paint: Rate { per_hour: try paint_price, source: paint[0].1 },
+  }
+}
+
 fn is_too_large(lines: [Line]) -> Bool {
   claim result == not are_small_enough(positioned(lines))
 
-  lines.sum(line => magnitude(line.entry.amount.hours.units)) > max_volume
+  hours_volume(lines) > max_volume
     or lines.sum(line => magnitude(line.entry.amount.price.units)) > max_volume
+}
+
+fn hours_volume(lines: [Line]) -> i128 {
+  lines.sum(line => magnitude(line.entry.amount.hours.units))
 }
 
 fn magnitude(units: i128) -> i128 { max(units, -units) }

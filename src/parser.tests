@@ -68,3 +68,41 @@ test "a conflict names its panels with their spaces" {
   expect messages("{header}overlap left fender + b | 0.4\noverlap b + leftfender | 0.5")[0]
     .starts_with("f: the overlap b + left fender is declared with different hours\n")
 }
+
+const rated = "{header}rate body | 62\nrate paint | 58.50\n"
+
+expect parse(header).rates is none
+
+test "rates may come anywhere, and keep their lines" {
+  expect parse("rate paint | 58.5\n{header}1 | hood | paint | 1 | 1\nrate body | 62").rates
+    == Rates {
+      body: Rate { per_hour: 62, source: Source { line_number: 5, text: "rate body | 62" } },
+      paint: Rate { per_hour: 58.50, source: Source { line_number: 1, text: "rate paint | 58.5" } },
+    }
+}
+
+test "a missing rate is named" {
+  (given, missing) = each(("body", "paint"), ("paint", "body"))
+  expect messages("{header}rate {given} | 62")
+    == ["f: expected exactly one line of the form: rate {missing} | PRICE"]
+}
+
+test "a rate may not be given twice, even if it's the same" {
+  expect messages("{rated}rate body | 62") == [
+    "f: expected exactly one line of the form: rate body | PRICE\n  f:3: rate body | 62\n  f:5: rate body | 62",
+  ]
+
+  expect messages("{header}rate paint | 1\nrate paint | 2") == [
+    "f: expected exactly one line of the form: rate body | PRICE",
+    "f: expected exactly one line of the form: rate paint | PRICE\n  f:3: rate paint | 1\n  f:4: rate paint | 2",
+  ]
+}
+
+test "with rates, the lines' hours may add up to 1,000,000, ignoring signs" {
+  most = "overlap a + b | 2000000\n1 | a | paint | 999999 | 0\n2 | a + b | deduct | -1 | 0\n"
+  more = each("3 | a | repair | 0.01 | 0", "3 | a + b | deduct | -0.01 | 0")
+  expect messages("{rated}{most}").is_empty()
+  expect messages("{header}{most}{more}").is_empty()
+  expect messages("{rated}{most}{more}")
+    == ["f: with rates, the lines' hours may add up to at most 1,000,000, ignoring signs"]
+}

@@ -112,7 +112,7 @@ fn problems(lines: [Line]) -> List<(Text, List<Int>)> {
   var found = List<(Text, List<Int>)>()
   for at, line in lines {
     if line is :nonsense {
-      found.push(("expected estimate, supplement, overlap or a numbered line", [at]))
+      found.push(("expected estimate, supplement, rate, overlap or a numbered line", [at]))
     }
   }
 

@@ -1,12 +1,13 @@
 // Reads one line of an estimate's file. README.md describes the syntax.
 import unicode
-import ./estimates { Amount, Entry, Hours, Money, Operation }
+import ./estimates { Amount, Entry, HourlyPrice, Hours, Money, Operation, Trade }
 import ./panels { Name, Pair }
 
 pub type Statement =
   | blank
   | name(Text)
   | supplement(Int)
+  | rate(Trade, HourlyPrice)
   | overlap(Pair, Hours, panel_names: List<Name>)
   | entry(Entry, panel_names: List<Name>)
 
@@ -16,9 +17,11 @@ const max_line_chars = 500
 pub table Mistake    | message: Str {
   control_character  | "the line has a control character"
   too_long           | "the line has more than 500 characters"
-  unknown_statement  | "expected estimate, supplement, overlap or a numbered line"
+  unknown_statement  | "expected estimate, supplement, rate, overlap or a numbered line"
   missing_name       | "expected the estimate's name, as in: estimate CLM-20417"
   bad_supplement     | "expected the supplement's number, or 0 for the original"
+  bad_rate           | "expected: rate body | PRICE, or rate paint | PRICE"
+  bad_hourly_price   | "expected a rate from 1.00 to 9999.99, with at most two decimal places"
   bad_overlap        | "expected: overlap PANEL + PANEL | HOURS"
   bad_entry          | "expected: NUMBER | PANEL | OPERATION | HOURS | PRICE"
   bad_panel          | "expected one panel's name, with no + in it"
@@ -108,6 +111,7 @@ pub fn read(line: Str) -> Statement {
   match keyword.lower_ascii() {
     "estimate" => if rest.is_empty() { fail Mistake.missing_name } else { :name(rest) }
     "supplement" => :supplement(read_supplement(rest) else fail Mistake.bad_supplement)
+    "rate" => read_rate(rest)
     "overlap" => read_overlap(rest)
     else => fail Mistake.unknown_statement
   }
@@ -120,6 +124,13 @@ fn cut_keyword(text: Str) -> (Str, Str) {
 }
 
 fn read_supplement(text: Str) -> Int? { Int.of(try text.parse_digits(10)) }
+
+fn read_rate(text: Str) -> Statement {
+  [trade_text, price_text] = columns(text) else fail Mistake.bad_rate
+  trade = Trade.from_name(trade_text.lower_ascii()) else fail Mistake.bad_rate
+  price = read_decimal<Money>(price_text) else fail Mistake.bad_hourly_price
+  :rate(trade, HourlyPrice.of(price) else fail Mistake.bad_hourly_price)
+}
 
 fn read_overlap(text: Str) -> Statement {
   [pair_text, hours_text] = columns(text) else fail Mistake.bad_overlap

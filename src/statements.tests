@@ -68,6 +68,24 @@ test "a line may have 500 characters, and a comment or a blank line any number" 
   expect read("# {longest}") == :blank and read(" ".repeat(501)) == :blank
 }
 
+test "a rate is read in any letter case, and is written like a price" {
+  expect read(each("rate body | 62.00", "RATE Body|62", " Rate\tBODY\u{a0}| +62. "))
+    == :rate(:body, 62)
+  expect read("rate paint | 58.5") == :rate(:paint, 58.50)
+}
+
+test "a rate is from 1.00 to 9999.99" {
+  expect read("rate body | 1") == :rate(:body, 1)
+  expect read("rate body | 9999.99") == :rate(:body, 9999.99)
+  expect read(
+    "rate body | {each("0.99", "10000", "0", "-62", "", "62.000", "1e2", "1,000", "$62")}"
+  ) fails :bad_hourly_price
+}
+
+expect read(
+  each("rate", "rate body 62", "rate | 62", "rate frame | 62", "rate body | 62 | 1")
+) fails :bad_rate
+
 expect read("estimate ") fails :missing_name
 
 expect read(
