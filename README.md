@@ -63,8 +63,8 @@ it's a comment or blank.
 
 - `estimate NAME` and `supplement NUMBER` each appear once. The original is supplement 0.
 - `rate body | PRICE` and `rate paint | PRICE` give the hourly rates, from 1.00 to 9999.99. A file
-  has both, once each, or neither. With rates, its lines' hours may add up to at most 1,000,000,
-  ignoring signs.
+  has both, once each, or neither, and if one of the files has them, all must. With rates, a file's
+  lines may add up to at most 1,000,000 hours, ignoring signs.
 - `overlap PANEL + PANEL | HOURS` declares the hours to deduct when both panels are painted.
 - `NUMBER | PANEL | OPERATION | HOURS | PRICE` is a line of work. The operations are `repair`,
   `replace`, `paint`, `blend`, `refit` (remove and install), `align`, `inspect`, `sublet` and

@@ -378,3 +378,58 @@ test "a file with only one of the rates is malformed" with scenarios {
     }
   })
 }
+
+// Runs the command on these files, each of which is a name and a text.
+fn run_on(files: [(Str, Str)]) -> CommandResult {
+  for (name, text) in files { write_file("{name}", text) }
+  run_command(files.map(((name, _)) => name).join(" "))
+}
+
+test "files don't belong together if only some have rates" with scenarios {
+  rated = """
+    estimate A
+    supplement 0
+    rate body | 62
+    rate paint | 62
+    overlap hood + roof | 0.4
+    1 | hood | paint | 2.0 | 124.00
+    2 | roof | paint | 3.0 | 186.00
+    3 | hood + roof | deduct | -0.4 | -24.80
+    """
+
+  unrated = """
+    estimate A
+    supplement 1
+    overlap hood + roof | 0.4
+    1 | hood | paint | 2.0 | 124.00
+    2 | roof | paint | 3.0 | 186.00
+    3 | hood + roof | deduct | -0.4 | -0.01
+    """
+
+  scenarios.run(main, autostart: false, () => {
+    expect run_on([("a", rated), ("b", unrated)])
+      == CommandResult { exit_code: 2, stderr: "a and b don't belong together: only a has rates\n" }
+
+    expect run_on([("a", rated), ("b", "estimate A\nsupplement 0")]).stderr
+      == "a and b are both supplement 0\na and b don't belong together: only a has rates\n"
+  })
+}
+
+test "wherever the files with rates come, it has to be all of them or none" with scenarios {
+  are_rated = [each(false, true), each(false, true), each(false, true)]
+  rates = ["rate body | 62", "rate paint | 62"]
+  scenarios.run(main, autostart: false, () => {
+    for at, is_rated in are_rated {
+      write_revision(at, if is_rated { rates[..] } else { [] })
+    }
+
+    outcome = run_command("s1 s2 s0")
+    is_mixed = are_rated.has(true) and are_rated.has(false)
+    expect outcome.exit_code == if is_mixed { 2 } else { 0 }
+    for at, is_rated in are_rated {
+      is_named = outcome.stderr.contains("only s{at} has rates")
+      neighbors = are_rated[max(at - 1, 0)..min(at + 2, 3)]
+      expect is_named == (is_rated and neighbors.has(false))
+    }
+  })
+}

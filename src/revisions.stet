@@ -17,6 +17,7 @@ pub type Refusal = invalid(messages: List<Text>) | rejected(messages: List<Text>
 type Revision { file_name: Text, series: Text, accepted: Accepted }
 
 fn Revision.supplement(self) -> Int { @accepted.estimate.supplement }
+fn Revision.has_rates(self) -> Bool { @accepted.estimate.rates is not none }
 
 // Returns the revisions in order of their supplement numbers, or fails with the problems of every
 // file.
@@ -145,7 +146,7 @@ fn put_in_order(take revisions: List<Revision>) -> List<Accepted> {
     invariant messages.is_empty()
       == every i in 1..min(at, sorted.size) { go_together(sorted[i - 1], sorted[i]) }
 
-    if mismatch(sorted[at - 1], sorted[at]) is some(message) { messages.push(message) }
+    messages.append(mismatches(sorted[at - 1], sorted[at]))
   }
 
   proof neighbors_suffice(sorted)
@@ -164,17 +165,23 @@ fn put_in_order(take revisions: List<Revision>) -> List<Accepted> {
 }
 
 // Returns why two revisions can't be compared.
-fn mismatch(earlier: Revision, later: Revision) -> Text? {
-  claim (result is none) == go_together(earlier, later)
+fn mismatches(earlier: Revision, later: Revision) -> List<Text> {
+  claim result.is_empty() == go_together(earlier, later)
 
   a = earlier.accepted.estimate
   b = later.accepted.estimate
   both = "{earlier.file_name} and {later.file_name}"
+  var reasons = List<Text>()
   if earlier.series != later.series {
-    "{both} are different estimates: {a.name} and {b.name}"
+    reasons.push("{both} are different estimates: {a.name} and {b.name}")
   } else if a.supplement == b.supplement {
-    "{both} are both supplement {a.supplement}"
-  } else {
-    none
+    reasons.push("{both} are both supplement {a.supplement}")
   }
+
+  if earlier.has_rates() != later.has_rates() {
+    rated = if earlier.has_rates() { earlier.file_name } else { later.file_name }
+    reasons.push("{both} don't belong together: only {rated} has rates")
+  }
+
+  reasons
 }

@@ -14,12 +14,13 @@ spec fn is_acceptable(file: File) -> Bool {
   estimate_in(file) is some(estimate) and overlaps.follows_the_rules(estimate)
 }
 
-// The files name the same estimate, and have different numbers.
+// The files name the same estimate and have different numbers, and both have rates or neither does.
 spec fn belong_together(first: File, second: File) -> Bool {
   estimate_in(first) is some(a)
     and estimate_in(second) is some(b)
     and unicode.name_key(a.name) == unicode.name_key(b.name)
     and a.supplement != b.supplement
+    and (a.rates is none) == (b.rates is none)
 }
 
 // What's said about a file when it's checked by itself.
@@ -54,7 +55,7 @@ spec fn are_in_order(revisions: [Accepted]) -> Bool {
 }
 
 spec fn go_together(a: Revision, b: Revision) -> Bool {
-  a.series == b.series and a.supplement() != b.supplement()
+  a.series == b.series and a.supplement() != b.supplement() and a.has_rates() == b.has_rates()
 }
 
 spec fn all_go_together(revisions: [Revision]) -> Bool {
