@@ -79,6 +79,19 @@ it's a comment or blank.
 and there's exactly one deduction. It has the declared hours, and takes something off the price,
 unless a panel is painted at no charge. No other deduction is allowed.
 
+## Labor rates
+
+**Rates are taken as the file gives them, so check them against those that you agreed to.** A paint
+rate that's too low lets a small deduction pass, and makes labor look like parts.
+
+Paint, blend and deduct lines use the paint rate, and all others the body rate. A line's labor is its
+hours times its rate, rounded to the nearest cent, with halves away from zero. The rest of its price
+is parts, which includes materials and may be negative.
+
+With rates, a deduction must take off at least its labor, or the price of the cheaper of the two
+paint lines if that's less. Otherwise the revision is rejected, and the message gives the least
+amount.
+
 ## Overlaps that weren't deducted
 
 **A misspelled name can't be detected.** To the program, `hoood` and `LT fender` are just other

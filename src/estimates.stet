@@ -56,6 +56,13 @@ pub type HourlyPrice = Money where 1 <= it <= 9999.99
 pub data Rate { per_hour: HourlyPrice, source: Source }
 pub data Rates { body: Rate, paint: Rate }
 
+pub fn Rates.of(self, trade: Trade) -> read Rate {
+  match trade {
+    :body => @body
+    :paint => @paint
+  }
+}
+
 pub data Estimate {
   name: Text,
   supplement: Int,  // The original estimate is supplement 0.

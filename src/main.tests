@@ -433,3 +433,30 @@ test "wherever the files with rates come, it has to be all of them or none" with
     }
   })
 }
+
+test "a deduction that's a cent short of its labor is rejected" with scenarios {
+  file = """
+    estimate CLM-20417
+    supplement 0
+    rate body | 40
+    rate paint | 58.50
+    overlap hood + roof | 0.25
+    1 | hood | paint | 2.0 | 117.00
+    2 | roof | paint | 3.0 | 175.50
+    3 | roof + hood | deduct | -0.25 | -14.62
+    """
+
+  expected = """
+    a: rejected: shared paint labor on hood + roof is billed twice: the deduction must take at least 14.63 off the price
+      a:4: rate paint | 58.50
+      a:5: overlap hood + roof | 0.25
+      a:6: 1 | hood | paint | 2.0 | 117.00
+      a:7: 2 | roof | paint | 3.0 | 175.50
+      a:8: 3 | roof + hood | deduct | -0.25 | -14.62
+
+    """
+
+  scenarios.run(main, autostart: false, () => {
+    expect run_on([("a", file)]) == CommandResult { exit_code: 1, stderr: expected }
+  })
+}

@@ -1,5 +1,6 @@
 // The rule that paint labor shared by two panels is billed only once.
-import ./estimates { Estimate, Line, Overlap, Source, Subject }
+import ./estimates { Entry, Estimate, Line, Money, Overlap, Rates, Source, Subject }
+import ./labor
 import ./panels { Pair, Panel }
 import ./problems { Problem }
 
@@ -30,18 +31,42 @@ pub fn painted_panels(estimate: Estimate) -> Set<Panel> {
   }))
 }
 
-// Once both panels are painted, each is painted once, and there's one deduction, of the declared
-// hours. It takes something off the price, unless a panel is painted at no charge. Until both are
-// painted, there's no deduction.
-spec fn is_settled(first: [Line], second: [Line], deductions: [Line], overlap: Overlap) -> Bool {
-  if first.size == 0 or second.size == 0 { return deductions.size == 0 }
+// Each panel is painted once, and there's one deduction, of the declared hours.
+spec fn has_right_lines(
+  first: [Line],
+  second: [Line],
+  deductions: [Line],
+  overlap: Overlap,
+) -> Bool {
   first.size == 1
     and second.size == 1
     and deductions.size == 1
     and deductions[0].entry.amount.hours.units + overlap.hours.units == 0
-    and (deductions[0].entry.amount.price < 0
-      or first[0].entry.amount.price <= 0
-      or second[0].entry.amount.price <= 0)
+}
+
+// With rates, a deduction takes off its labor or the price of a paint line, if not more. Without
+// them it takes off something, unless a panel is painted at no charge.
+spec fn takes_off_enough(first: Entry, second: Entry, deduction: Entry, rates: Rates?) -> Bool {
+  cents = deduction.amount.price.units
+  match rates {
+    some(known) => cents <= labor.exact_cents(deduction, known)
+      or cents + first.amount.price.units <= 0
+      or cents + second.amount.price.units <= 0
+    none => cents < 0 or first.amount.price <= 0 or second.amount.price <= 0
+  }
+}
+
+// There's a proper deduction once both panels are painted, and none until then.
+spec fn is_settled(
+  first: [Line],
+  second: [Line],
+  deductions: [Line],
+  overlap: Overlap,
+  rates: Rates?,
+) -> Bool {
+  if first.size == 0 or second.size == 0 { return deductions.size == 0 }
+  has_right_lines(first, second, deductions, overlap)
+    and takes_off_enough(first[0].entry, second[0].entry, deductions[0].entry, rates)
 }
 
 spec fn settles(estimate: Estimate, pair: Pair, overlap: Overlap) -> Bool {
@@ -50,6 +75,7 @@ spec fn settles(estimate: Estimate, pair: Pair, overlap: Overlap) -> Bool {
     paint_lines(estimate, pair.second),
     lines_for(estimate, :deduction(pair)),
     overlap,
+    estimate.rates,
   )
 }
 
@@ -67,12 +93,18 @@ pub spec fn follows_the_rules(estimate: Estimate) -> Bool {
   settles_every_overlap(estimate) and declares_every_deduction(estimate)
 }
 
-// An overlap's declaration, the paint lines of its two panels, and its deductions.
+// An overlap's declaration, the paint lines of its two panels, and its deductions. If only the
+// deduction's price can be at fault, there's also the paint rate, in a file that has one.
 spec fn evidence(estimate: Estimate, pair: Pair, overlap: Overlap) -> [Source] {
-  lines = paint_lines(estimate, pair.first)
-    + paint_lines(estimate, pair.second)
-    + lines_for(estimate, :deduction(pair))
-  [overlap.source] + lines.map(line => line.source)
+  first = paint_lines(estimate, pair.first)
+  second = paint_lines(estimate, pair.second)
+  deductions = lines_for(estimate, :deduction(pair))
+  usual = [overlap.source] + (first + second + deductions).map(line => line.source)
+  if estimate.rates is some(rates) and has_right_lines(first, second, deductions, overlap) {
+    usual + [rates.paint.source]
+  } else {
+    usual
+  }
 }
 
 spec fn overlap_citations(estimate: Estimate, declared: [MapEntry<Pair, Overlap>]) -> [[Source]] {
@@ -158,11 +190,11 @@ fn unsettled_overlaps(estimate: Estimate) -> List<Problem> {
     prove first == paint_lines(estimate, pair.first)
     prove second == paint_lines(estimate, pair.second)
     prove deductions == lines_for(estimate, :deduction(pair))
-    if find_fault(first, second, deductions, overlap) is some(fault) {
-      problems.push(Problem {
-        message: fault.describe(estimate.spellings.of_pair(pair), overlap),
-        sources: [overlap.source] + (first + second + deductions).map(line => line.source),
-      })
+    if find_fault(first, second, deductions, overlap, estimate.rates) is some(fault) {
+      var sources = [overlap.source] + (first + second + deductions).map(line => line.source)
+      if fault is :too_little(_, paint_rate) { sources.push(paint_rate) }
+      message = fault.describe(estimate.spellings.of_pair(pair), overlap)
+      problems.push(Problem { message, sources })
     }
   }
 
@@ -176,11 +208,24 @@ fn group(groups: Map<Subject, List<Line>>, subject: Subject) -> [Line] {
   if groups.get(subject) is some(lines) { lines } else { [] }
 }
 
-type Fault = not_due | not_deducted | deducted_again | painted_again | wrong_hours | no_credit
+type Fault =
+  | not_due
+  | not_deducted
+  | deducted_again
+  | painted_again
+  | wrong_hours
+  | no_credit
+  | too_little(least: Money, paint_rate: Source)
 
 // `first` and `second` are the paint lines of the overlap's two panels.
-fn find_fault(first: [Line], second: [Line], deductions: [Line], overlap: Overlap) -> Fault? {
-  claim (result is none) == is_settled(first, second, deductions, overlap)
+fn find_fault(
+  first: [Line],
+  second: [Line],
+  deductions: [Line],
+  overlap: Overlap,
+  rates: Rates?,
+) -> Fault? {
+  claim (result is none) == is_settled(first, second, deductions, overlap, rates)
 
   if first.is_empty() or second.is_empty() {
     return if deductions.is_empty() { none } else { :not_due }
@@ -192,8 +237,13 @@ fn find_fault(first: [Line], second: [Line], deductions: [Line], overlap: Overla
 
   deducted = deductions[0].entry.amount
   if deducted.hours != -overlap.hours { return :wrong_hours }
-  are_both_charged = first[0].entry.amount.price > 0 and second[0].entry.amount.price > 0
-  if are_both_charged and deducted.price >= 0 { :no_credit } else { none }
+  cheaper = min(first[0].entry.amount.price, second[0].entry.amount.price)
+  if rates is some(known) {
+    least = min(-labor.of(deductions[0].entry, known), cheaper)
+    return if deducted.price > -least { :too_little(least, known.paint.source) } else { none }
+  }
+
+  if cheaper > 0 and deducted.price >= 0 { :no_credit } else { none }
 }
 
 fn Fault.describe(self, pair: Str, overlap: Overlap) -> Text {
@@ -202,6 +252,8 @@ fn Fault.describe(self, pair: Str, overlap: Overlap) -> Text {
     :not_deducted => "{billed_twice}: {overlap.hours} hours must be deducted"
     :painted_again => "{billed_twice}: a panel has more than one paint line"
     :no_credit => "{billed_twice}: the deduction takes nothing off the price"
+    :too_little(least, _) =>
+      "{billed_twice}: the deduction must take at least {least} off the price"
     :deducted_again => "the overlap {pair} is deducted more than once"
     :wrong_hours => "the deduction for {pair} must be exactly {overlap.hours} hours"
     :not_due => "the overlap {pair} is deducted, but its panels aren't both painted"

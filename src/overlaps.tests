@@ -90,3 +90,48 @@ test "a name that only looks the same as the declared one doesn't dodge the dedu
   expect verdict(lines.map(line => line[..])) is [message]
     and message.ends_with("is billed twice: 0.30 hours must be deducted [4, 5, 6]")
 }
+
+// The rates are lines 4 and 5, so `lines` start at line 6.
+fn rated_verdict(lines: [Str]) -> List<Text> {
+  verdict(["rate body | 40", "rate paint | 62"] + lines)
+}
+
+fn too_little(least: Str) -> List<Text> {
+  [
+    "shared paint labor on hood + roof is billed twice: the deduction must take at least {least} off the price [3, 5, 6, 7, 8]",
+  ]
+}
+
+test "with rates, a deduction takes off at least its labor" {
+  expect rated_verdict([hood, roof, "3 | hood + roof | deduct | -0.4 | {each("-24.80", "-999")}"])
+    .is_empty()
+  expect rated_verdict([
+    hood,
+    roof,
+    "3 | hood + roof | deduct | -0.4 | {each("-24.79", "-0.01", "0")}",
+  ]) == too_little("24.80")
+}
+
+test "the cheaper paint line's price is enough, if it's less than the labor" {
+  (a, b) = each(("hood", "roof"), ("roof", "hood"))
+  paint = ["1 | {a} | paint | 2 | 10", "2 | {b} | paint | 1 | {each("10", "20", "186")}"]
+  expect rated_verdict([paint[0], paint[1], "3 | hood + roof | deduct | -0.4 | -10"]).is_empty()
+  expect rated_verdict([paint[0], paint[1], "3 | hood + roof | deduct | -0.4 | -9.99"])
+    == too_little("10.00")
+}
+
+test "with rates too, nothing need come off if a panel is painted at no charge or as a credit" {
+  free = "2 | roof | paint | 3 | {each("0", "-5")}"
+  expect rated_verdict([hood, free, "3 | hood + roof | deduct | -0.4 | 0"]).is_empty()
+}
+
+test "an overlap's other faults come first, and don't cite the rate" {
+  expect rated_verdict([hood, roof, "3 | hood + roof | deduct | -0.3 | -0.01"])
+    == ["the deduction for hood + roof must be exactly 0.40 hours [3, 6, 7, 8]"]
+}
+
+test "with rates, an overlap may be declared with more hours than could be priced" {
+  lines = ["overlap hood + door | 92233720368547758.07", hood, "2 | door | paint | 1 | 62"]
+  expect rated_verdict(lines + ["3 | hood + door | deduct | -1 | -62"])
+    == ["the deduction for door + hood must be exactly 92233720368547758.07 hours [6, 7, 8, 9]"]
+}

@@ -1,0 +1,28 @@
+// What the hours of a line are worth at an estimate's rates.
+import ./estimates { Entry, Money, Rates, Subject, Trade }
+
+// A line's labor in cents, worked out exactly from its hours and the rate for its operation.
+pub spec fn exact_cents(entry: Entry, rates: Rates) -> Int {
+  rate = if is_paint_work(entry) { rates.paint } else { rates.body }
+  product = entry.amount.hours.units * rate.per_hour.units
+  if product < 0 { -((50 - product) / 100) } else { (product + 50) / 100 }
+}
+
+spec fn is_paint_work(entry: Entry) -> Bool {
+  entry.subject is :work(_, :paint) | :work(_, :blend) | :deduction(_)
+}
+
+fn trade_of(subject: Subject) -> Trade {
+  match subject {
+    :deduction(_) | :work(_, :paint | :blend) => :paint
+    :work(_, :repair | :replace | :refit | :align | :inspect | :sublet | :supply) => :body
+  }
+}
+
+// A line's hours times its rate, to the nearest cent, with halves away from zero.
+pub fn of(entry: Entry, rates: Rates) -> Money {
+  claim result.units == exact_cents(entry, rates)
+
+  per_hour: Money = rates.of(trade_of(entry.subject)).per_hour
+  per_hour.mul(entry.amount.hours, :half_up) else panic("a file with rates has limited hours")
+}
