@@ -35,6 +35,12 @@ pub fn decimal(hundredths: Int) -> Text {
   "{if hundredths < 0 { "-" } else { "" }}{hundredths.abs() / 100}.{(hundredths.abs() % 100).zero_pad(2)}"
 }
 
+// The cents that so many hundredths of an hour come to, at a rate in cents.
+pub fn labor_cents(hours: Int, rate: Int) -> Int {
+  exact = hours.abs() * rate
+  hours.sign() * (exact / 100 + if exact % 100 >= 50 { 1 } else { 0 })
+}
+
 fn hundredths(printed: Str) -> Int {
   printed.replace(",", "").replace(".", "").to_int() else panic("{printed} isn't a number")
 }

@@ -1,17 +1,19 @@
 // Several files with several overlaps, any of which may be at fault. What's said about them is
 // compared with a plain model's messages, down to each cited line.
 import random
-import ./helpers { Neighbors, Part, decimal, shuffled }
+import ./helpers { Neighbors, Part, decimal, labor_cents, shuffled }
 import ./revisions { File }
 
 table Price | cents: Int {
   charged   | 6200
+  cheap     | 411
   free      | 0
   credited  | -500
 }
 
 type Line =
   | header(Text)
+  | paint_rate
   | paint(Part, Price)
   | blend(Part)
   | overlap(Neighbors)
@@ -21,11 +23,15 @@ type Line =
 // Each overlap has its own hours, so that one's deduction won't do for another.
 fn hours(pair: Neighbors) -> Int { 10 * (Int(pair) + 1) }
 
+// At this rate, the overlaps are worth 2.055, 4.11 and 6.165.
+const paint_rate_cents = 2055
+
 fn Line.typed(self, edit rng: random.Rng) -> Text {
   number = rng.below(20)
   is_turned = rng.below(2) == 0
   match self {
     :header(text) => text
+    :paint_rate => "rate paint | {decimal(paint_rate_cents)}"
     :paint(part, price) => "{number} | {part.typed(edit rng)} | paint | 2 | {decimal(price.cents)}"
     :blend(part) => "{number} | {part.typed(edit rng)} | blend | 1 | 62"
     :overlap(pair) => "overlap {pair.typed(is_turned, edit rng)} | {decimal(hours(pair))}"
@@ -45,6 +51,9 @@ type Slip =
   | undeduct(Neighbors)
   | wrong_hours(Neighbors, is_too_many: Bool)
   | no_credit(Neighbors)
+  | small_credit(Neighbors, cents_short: Shortfall)
+
+type Shortfall = Int where 0 <= it <= 205
 
 type Slips = List<Slip> where it.size <= 4
 type Drafts = List<Slips> where 1 <= it.size <= 4
@@ -80,6 +89,10 @@ fn draft(supplement: Int, slips: [Slip]) -> List<Line> {
       }
       :no_credit(pair) =>
         swap_for(edit lines, line => line.deducts(pair), :deduction(pair, -hours(pair), 0))
+      :small_credit(pair, cents_short) => {
+        cents = cents_short - labor_cents(hours(pair), paint_rate_cents)
+        swap_for(edit lines, line => line.deducts(pair), :deduction(pair, -hours(pair), cents))
+      }
     }
   }
 
@@ -92,7 +105,9 @@ fn shown(pair: Neighbors) -> Text { "{pair.first.spelling} + {pair.second.spelli
 fn fault(lines: [Line], pair: Neighbors) -> Text? {
   paints = lines.filter(line => line.paints(pair.first) or line.paints(pair.second))
   is_due = [pair.first, pair.second].all(part => paints.any(line => line.paints(part)))
-  is_charged = paints.all(line => line is :paint(_, :charged))
+  prices = paints.filter_map(line => if line is :paint(_, price) { price.cents } else { none })
+  is_charged = prices.all(cents => cents > 0)
+  least = (prices + [labor_cents(hours(pair), paint_rate_cents)]).sorted()[0]
   twice = "shared paint labor on {shown(pair)} is billed twice"
   match lines.filter(line => line.deducts(pair)) {
     [] if is_due => "{twice}: {decimal(hours(pair))} hours must be deducted"
@@ -102,6 +117,8 @@ fn fault(lines: [Line], pair: Neighbors) -> Text? {
     _ if paints.size > 2 => "{twice}: a panel has more than one paint line"
     [:deduction(_, hundredths, _)] if hundredths != -hours(pair) =>
       "the deduction for {shown(pair)} must be exactly {decimal(hours(pair))} hours"
+    [:deduction(_, _, cents)] if lines.has(:paint_rate) and -cents < least =>
+      "{twice}: the deduction must take at least {decimal(least)} off the price"
     [:deduction(_, _, 0)] if is_charged => "{twice}: the deduction takes nothing off the price"
     else => none
   }
@@ -124,6 +141,7 @@ fn problems(lines: [Line]) -> List<(Text, List<Int>)> {
           or lines[i].paints(pair.first)
           or lines[i].paints(pair.second)
           or lines[i].deducts(pair)
+          or (lines[i] == :paint_rate and message.contains("at least"))
       })
 
       found.push(("rejected: {message}", cited))
@@ -175,6 +193,12 @@ test "every fault of every file is cited, and nothing else" (drafts: Drafts, see
   check_messages(List.filled_by(drafts.size, at => draft(at, drafts[at])), seed)
 }
 
+const rates: List<Line> = [:header("rate body | 99"), :paint_rate]
+
+test "with rates too, every fault of every file is cited" (drafts: Drafts, seed: u32) {
+  check_messages(List.filled_by(drafts.size, at => draft(at, drafts[at]) + rates), seed)
+}
+
 test "a malformed file doesn't hide the faults of the others" (drafts: Drafts, seed: u32) {
   var all = List.filled_by(drafts.size, at => draft(at, drafts[at]))
   all[0].append([:nonsense, :nonsense])
@@ -187,6 +211,7 @@ fn every_slip() -> List<Slip> {
     slips.append([
       :unpaint(part),
       :paint_again(part, :free),
+      :reprice_paint(part, :cheap),
       :reprice_paint(part, :free),
       :reprice_paint(part, :credited),
     ])
@@ -195,6 +220,7 @@ fn every_slip() -> List<Slip> {
   for pair in Neighbors.all {
     slips.append([:declare_again(pair), :undeclare(pair), :deduct_again(pair), :undeduct(pair)])
     slips.append([:wrong_hours(pair, true), :wrong_hours(pair, false), :no_credit(pair)])
+    slips.append([:small_credit(pair, 0), :small_credit(pair, 1)])
   }
 
   slips
@@ -206,5 +232,11 @@ test "every two slips among three overlaps, in one file or in two" {
       check_messages([draft(0, [a, b])], u32(i * 100 + j))
       check_messages([draft(0, [a]), draft(1, []), draft(2, [b])], u32(i * 100 + j))
     }
+  }
+}
+
+test "every two slips among three overlaps, in a file with rates" {
+  for i, a in every_slip() {
+    for j, b in every_slip()[i..] { check_messages([draft(0, [a, b]) + rates], u32(i * 100 + j)) }
   }
 }
