@@ -92,6 +92,15 @@ With rates, a deduction must take off at least its labor, or the price of the ch
 paint lines if that's less. Otherwise the revision is rejected, and the message gives the least
 amount.
 
+Each change's price is split into three more columns, where a missing line counts as zero:
+
+- **Work** is the later line's labor less the earlier line's, both at the earlier revision's rate.
+- **Rate** is the later line's labor at the later rate, less its labor at the earlier rate.
+- **Parts** is the later line's parts less the earlier line's, each at its own revision's rate.
+
+Net change has their sums, and each rate that changed gets a note. A line with the same hours and
+price isn't a change, whatever the rates do, so it adds nothing to these columns.
+
 ## Overlaps that weren't deducted
 
 **A misspelled name can't be detected.** To the program, `hoood` and `LT fender` are just other

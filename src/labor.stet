@@ -26,3 +26,6 @@ pub fn of(entry: Entry, rates: Rates) -> Money {
   per_hour: Money = rates.of(trade_of(entry.subject)).per_hour
   per_hour.mul(entry.amount.hours, :half_up) else panic("a file with rates has limited hours")
 }
+
+// The rest of a line's price, which includes materials and may be negative.
+pub fn parts(entry: Entry, rates: Rates) -> Money { entry.amount.price - of(entry, rates) }

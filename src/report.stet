@@ -1,7 +1,8 @@
 // The report that the adjuster reads.
 import unicode
+import ./causes { Causes, Compared }
 import ./changes { Change }
-import ./estimates { Amount, Estimate }
+import ./estimates { Amount, Estimate, Trade }
 import ./overlaps { Accepted }
 import ./panels { Pair, Spellings }
 import ./undeducted
@@ -48,26 +49,50 @@ fn sections_of(revisions: [Accepted]) -> List<Text> {
 
 fn comparison(before: Estimate, after: Estimate) -> Text {
   listed = changes.between(before, after)
+  rates = compared_rates(before, after)
   body = if listed.is_empty() {
     "No lines changed.\n"
   } else {
-    change_table(listed, before.spellings, after.spellings)
+    change_table(listed, before.spellings, after.spellings, rates)
   }
 
+  headings = amount_headings(rates)
+  var net = signed_cells(changes.net_effect(listed))
+  if rates is some(known) { net.append(cause_cells(causes.net(listed, known))) }
   totals = unicode.format_table(
     [
-      ["", "Hours", "Price"],
+      [""] + headings,
       ["Total of {title(before)}"] + plain_cells(before.total()),
-      ["Net change"] + signed_cells(changes.net_effect(listed)),
+      ["Net change"] + net,
       ["Total of {title(after)}"] + plain_cells(after.total()),
     ],
-    [:left, :right, :right],
+    [:left] + headings.map(_ => unicode.Align.right),
   )
 
-  notes = overlap_notes(before, after).map(note => "{note}\n").join("")
+  notes = (rate_notes(rates) + overlap_notes(before, after)).map(note => "{note}\n").join("")
   ["From {title(before)} to {title(after)}\n", body, notes, totals]
     .filter(paragraph => not paragraph.is_empty())
     .join("\n")
+}
+
+fn compared_rates(before: Estimate, after: Estimate) -> Compared? {
+  match (before.rates, after.rates) {
+    (some(earlier), some(later)) => Compared { earlier, later }
+    (none, none) => none
+    else => panic("files are refused if only some have rates")
+  }
+}
+
+fn rate_notes(rates: Compared?) -> List<Text> {
+  known = rates else return []
+  Trade.all.filter_map(trade => {
+    (was, now) = (known.earlier.of(trade).per_hour, known.later.of(trade).per_hour)
+    if was == now {
+      none
+    } else {
+      "The {trade} rate is now {plain(now)}, and was {plain(was)}."
+    }
+  })
 }
 
 // A declaration costs nothing by itself, but dropping or shrinking one is a way to bill more.
@@ -119,13 +144,19 @@ fn undeducted_list(revisions: [Accepted]) -> Text {
   text
 }
 
-fn change_table(listed: [Change], earlier: Spellings, later: Spellings) -> Text {
-  var rows: List<List<Text>> = [["Change", "Panel", "Operation", "Hours", "Price"]]
-  for change in listed { rows.push(change_row(change, earlier, later)) }
-  unicode.format_table(rows, [:left, :left, :left, :right, :right])
+fn change_table(listed: [Change], earlier: Spellings, later: Spellings, rates: Compared?) -> Text {
+  headings = amount_headings(rates)
+  var rows: List<List<Text>> = [["Change", "Panel", "Operation"] + headings]
+  for change in listed { rows.push(change_row(change, earlier, later, rates)) }
+  unicode.format_table(rows, [:left, :left, :left] + headings.map(_ => unicode.Align.right))
 }
 
-fn change_row(change: Change, earlier: Spellings, later: Spellings) -> List<Text> {
+fn change_row(
+  change: Change,
+  earlier: Spellings,
+  later: Spellings,
+  rates: Compared?,
+) -> List<Text> {
   (kind, place, action) = match change {
     :added(entry) => ("added", entry.subject.place(later), entry.subject.action())
     :removed(entry) => ("removed", entry.subject.place(earlier), entry.subject.action())
@@ -134,11 +165,20 @@ fn change_row(change: Change, earlier: Spellings, later: Spellings) -> List<Text
 
   var row: List<Text> = [kind, place, action]
   row.append(signed_cells(change.effect()))
+  if rates is some(known) { row.append(cause_cells(causes.of(change, known))) }
   if change is :changed(before, after) {
     row.push("was {in_words(before.amount)}; now {in_words(after.amount)}")
   }
 
   row
+}
+
+fn amount_headings(rates: Compared?) -> List<Text> {
+  if rates is none { ["Hours", "Price"] } else { ["Hours", "Price", "Work", "Rate", "Parts"] }
+}
+
+fn cause_cells(due_to: Causes) -> List<Text> {
+  [signed(due_to.work), signed(due_to.rate), signed(due_to.parts)]
 }
 
 fn title(estimate: Estimate) -> Text {

@@ -140,3 +140,54 @@ test "the largest swings between revisions are printed to the cent" {
     == ["+20,000,000,000,000,000.00", "-20,000,000,000,000,000.00", "+20,000,000,000,000,000.00"]
   expect text.ends_with(": +10,000,000,000,000,000.00 hours, +20,000,000,000,000,000.00\n")
 }
+
+fn rated(supplement: Int, body: Str, paint: Str, lines: [Str]) -> Accepted {
+  rates = ["rate paint | {paint}", "rate body | {body}"]
+  revision(supplement, [rates[0][..], rates[1][..]] + lines)
+}
+
+test "with rates, each change is split into work, rate and parts" {
+  before = rated(0, "62", "50", [hood, grille, "3 | clip | supply | 0 | 1"])
+  after = rated(1, "65", "50", [
+    "1 | hood | repair | 3 | 200",
+    "2 | hood | paint | 2 | 130",
+    "3 | clip | supply | 0 | 1",
+  ])
+
+  expect render([before, after]).contains("""
+    Change   Panel   Operation  Hours      Price     Work   Rate      Parts
+    removed  grille  replace    -0.50  -1,240.50   -31.00   0.00  -1,209.50
+    added    hood    paint      +2.00    +130.00  +100.00   0.00     +30.00
+    changed  hood    repair     +1.00     +76.00   +62.00  +9.00      +5.00  was 2.00 hours, 124.00; now 3.00 hours, 200.00
+
+    The body rate is now 65.00, and was 62.00.
+
+                           Hours      Price     Work   Rate      Parts
+    Total of the original   2.50   1,365.50
+    Net change             +2.50  -1,034.50  +131.00  +9.00  -1,174.50
+    Total of supplement 1   5.00     331.00
+
+    """)
+}
+
+test "each side's labor is rounded before the two are compared" {
+  before = rated(0, "1", "58.50", ["1 | hood | paint | 0.25 | 14.63"])
+  after = rated(1, "1", "58.51", ["1 | hood | paint | 0.5 | 29.26"])
+  expect render([before, after]).contains("+0.25  +14.63  +14.62  +0.01   0.00  was")
+}
+
+test "rates that change are noted ahead of the overlaps, and don't make a line a change" {
+  after = rated(1, "60", "1200", [hood, "overlap a + b | 0.2"])
+  expect render([rated(0, "62", "58.5", [hood]), after]).contains("""
+    No lines changed.
+
+    The body rate is now 60.00, and was 62.00.
+    The paint rate is now 1,200.00, and was 58.50.
+    The overlap a + b is now declared, at 0.20 hours.
+
+    """)
+}
+
+test "a rate that's only written another way isn't noted" {
+  expect not render([rated(0, "62", "58.5", []), rated(1, "62.00", "58.50", [])]).contains("is now")
+}
