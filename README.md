@@ -101,6 +101,16 @@ Each change's price is split into three more columns, where a missing line count
 Net change has their sums, and each rate that changed gets a note. A line with the same hours and
 price isn't a change, whatever the rates do, so it adds nothing to these columns.
 
+The highest-numbered revision is also broken down, even if it's the only one. The hours and prices
+are sums over its lines, net of deductions, so labor is rounded line by line.
+
+```
+In supplement 1  Hours   Rate     Price
+Body labor        6.20  65.00    403.00
+Paint labor       4.60  58.50    269.10
+Parts                          1,163.75
+```
+
 ## Overlaps that weren't deducted
 
 **A misspelled name can't be detected.** To the program, `hoood` and `LT fender` are just other

@@ -1,5 +1,5 @@
 // What the hours of a line are worth at an estimate's rates.
-import ./estimates { Entry, Money, Rates, Subject, Trade }
+import ./estimates { Amount, Entry, Line, Money, Rates, Subject, Trade }
 
 // A line's labor in cents, worked out exactly from its hours and the rate for its operation.
 pub spec fn exact_cents(entry: Entry, rates: Rates) -> Int {
@@ -29,3 +29,21 @@ pub fn of(entry: Entry, rates: Rates) -> Money {
 
 // The rest of a line's price, which includes materials and may be negative.
 pub fn parts(entry: Entry, rates: Rates) -> Money { entry.amount.price - of(entry, rates) }
+
+// A revision's total, as the hours and price of each kind of labor, and the price of its parts.
+pub data Breakdown { body: Amount = Amount {}, paint: Amount = Amount {}, parts: Money = 0 }
+
+pub fn breakdown(lines: [Line], rates: Rates) -> Breakdown {
+  var sums = Breakdown {}
+  for line in lines {
+    amount = Amount { hours: line.entry.amount.hours, price: of(line.entry, rates) }
+    match trade_of(line.entry.subject) {
+      :body => sums.body = sums.body.plus(amount)
+      :paint => sums.paint = sums.paint.plus(amount)
+    }
+
+    sums.parts += parts(line.entry, rates)
+  }
+
+  sums
+}

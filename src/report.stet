@@ -2,19 +2,25 @@
 import unicode
 import ./causes { Causes, Compared }
 import ./changes { Change }
-import ./estimates { Amount, Estimate, Trade }
+import ./estimates { Amount, Estimate, Rate, Trade }
+import ./labor
 import ./overlaps { Accepted }
 import ./panels { Pair, Spellings }
 import ./undeducted
 
-// Compares each revision with the one before it, and then lists the overlaps that weren't deducted.
+// Compares each revision with the one before it, breaks down the last one if it has rates, and then
+// lists the overlaps that weren't deducted.
 pub fn render(revisions: [Accepted]) -> Text {
   require not revisions.is_empty()
 
   // This ties the text to the claims on `sections_of`.
-  claim result == sections_of(revisions).join("\n") + undeducted_list(revisions)
+  claim result
+    == sections_of(revisions).join("\n")
+      + breakdown_table(revisions[revisions.size - 1].estimate)
+      + undeducted_list(revisions)
 
-  sections_of(revisions).join("\n") + undeducted_list(revisions)
+  paid = revisions[revisions.size - 1].estimate
+  sections_of(revisions).join("\n") + breakdown_table(paid) + undeducted_list(revisions)
 }
 
 fn sections_of(revisions: [Accepted]) -> List<Text> {
@@ -119,6 +125,25 @@ fn overlap_notes(before: Estimate, after: Estimate) -> List<Text> {
   }
 
   notes.sorted().map(((_, note)) => "The overlap {note}.")
+}
+
+// Starts with its own blank line, so that it adds nothing if there are no rates.
+fn breakdown_table(estimate: Estimate) -> Text {
+  rates = estimate.rates else return ""
+  sums = labor.breakdown(estimate.lines, rates)
+  "\n" + unicode.format_table(
+    [
+      ["In {title(estimate)}", "Hours", "Rate", "Price"],
+      labor_row("Body labor", sums.body, rates.body),
+      labor_row("Paint labor", sums.paint, rates.paint),
+      ["Parts", "", "", plain(sums.parts)],
+    ],
+    [:left, :right, :right, :right],
+  )
+}
+
+fn labor_row(label: Str, sum: Amount, rate: Rate) -> List<Text> {
+  [label, plain(sum.hours), plain(rate.per_hour), plain(sum.price)]
 }
 
 // Starts with its own blank line, so that it adds nothing if there are no rows.

@@ -191,3 +191,15 @@ test "rates that change are noted ahead of the overlaps, and don't make a line a
 test "a rate that's only written another way isn't noted" {
   expect not render([rated(0, "62", "58.5", []), rated(1, "62.00", "58.50", [])]).contains("is now")
 }
+
+test "the breakdown has all three rows, even for an original with no lines" {
+  expect render([rated(0, "62", "58.5", [])]).ends_with("""
+    Accepted the original: 0.00 hours, 0.00
+
+    In the original  Hours   Rate  Price
+    Body labor        0.00  62.00   0.00
+    Paint labor       0.00  58.50   0.00
+    Parts                           0.00
+
+    """)
+}
