@@ -45,12 +45,16 @@ fn hundredths(printed: Str) -> Int {
   printed.replace(",", "").replace(".", "").to_int() else panic("{printed} isn't a number")
 }
 
-// The hours and price, in hundredths, on each row that starts with one of `labels`.
-pub fn amounts(text: Str, labels: [Str]) -> List<(Int, Int)> {
+// The numbers, in hundredths, on each row that starts with one of `labels`.
+pub fn numbers(text: Str, labels: [Str]) -> List<List<Int>> {
   text.lines().filter(row => labels.any(label => row.starts_with(label))).map(row => {
-    numbers = row.words().filter(word => word.has('.'))
-    (hundredths(numbers[0]), hundredths(numbers[1]))
+    row.cut_text("was").0.words().filter(word => word.has('.')).map(word => hundredths(word))
   })
+}
+
+// The hours and price on each of those rows.
+pub fn amounts(text: Str, labels: [Str]) -> List<(Int, Int)> {
+  numbers(text, labels).map(row => (row[0], row[1]))
 }
 
 pub fn shuffled<T: Copy>(items: [T], seed: u32) -> List<T> {

@@ -1,7 +1,7 @@
 // A shop edits an estimate from one supplement to the next, always within the overlap rules. The
 // files go in as text, in any order, and the whole report is compared with a plain model's.
 import random
-import ./helpers { Neighbors, Part, amounts, decimal, shuffled }
+import ./helpers { Neighbors, Part, amounts, decimal, labor_cents, numbers, shuffled }
 import ./report
 import ./revisions { File }
 
@@ -18,8 +18,16 @@ type Action = repair | replace | blend | refit | align | inspect | sublet | supp
 data Job { part: Part, action: Action, tenths: Tenths, cents: Cents }
 data Overlap { tenths: Tenths = 2, credit: Credit = 1240, is_turned: Bool = false }
 
+type Hourly = Int where 100 <= it <= 999_999
+data Rates { body: Hourly, paint: Hourly }
+
 // A deduction comes and goes with its overlap and its panels' paint.
-data Plan { jobs: List<Job>, paint: Map<Part, Cents>, overlaps: Map<Neighbors, Overlap> }
+data Plan {
+  jobs: List<Job>,
+  paint: Map<Part, Cents>,
+  overlaps: Map<Neighbors, Overlap>,
+  rates: Rates? = none,
+}
 
 type Edit =
   | add_job(Job)
@@ -74,6 +82,30 @@ fn Plan.paints_both(self, pair: Neighbors) -> Bool {
   @paint.has(pair.first) and @paint.has(pair.second)
 }
 
+// A revision's new rates. One that's left out stays as it was.
+data NewRates { body: Hourly?, paint: Hourly? }
+
+fn with_rates(all: [Plan], news: [NewRates]) -> List<Plan> {
+  var rates = Rates { body: 6200, paint: 5855 }, rated = List<Plan>()
+  for at, plan in all {
+    if news.get(at) is some(given) {
+      rates = Rates { body: given.body else rates.body, paint: given.paint else rates.paint }
+    }
+
+    rated.push(Plan { ..plan, rates })
+  }
+
+  rated
+}
+
+// The cents that a deduction takes off. With rates, that's raised to the least that's allowed.
+fn Plan.credit(self, pair: Neighbors) -> Int {
+  overlap = @overlaps[pair]
+  rates = @rates else return overlap.credit
+  cheaper = min(@paint[pair.first], @paint[pair.second])
+  max(overlap.credit, min(labor_cents(overlap.tenths * 10, rates.paint), cheaper))
+}
+
 // The numbers have gaps, and sort differently as text.
 fn number(at: Int) -> Int { at * at + at }
 
@@ -86,6 +118,10 @@ fn Plan.file(self, supplement: Int, seed: u32) -> File {
     "",
     "# 1 | hood | paint | 1 | 1",
   ]
+  if @rates is some(rates) {
+    lines.append(["rate body | {decimal(rates.body)}", "RATE Paint|{decimal(rates.paint)}"])
+  }
+
   for job in @jobs {
     work.push("{job.part.typed(edit rng)} | {job.action} | 0.{job.tenths} | {decimal(job.cents)}")
   }
@@ -98,7 +134,7 @@ fn Plan.file(self, supplement: Int, seed: u32) -> File {
     lines.push("overlap {pair.typed(rng.below(2) == 0, edit rng)} | 0.{overlap.tenths}")
     if not @paints_both(pair) { continue }
     place = pair.typed(overlap.is_turned, edit rng)
-    work.push("{place} | deduct | -0.{overlap.tenths} | {decimal(-overlap.credit)}")
+    work.push("{place} | deduct | -0.{overlap.tenths} | {decimal(-@credit(pair))}")
   }
 
   for line in work { lines.push("{rng.below(20)} | {line}") }
@@ -140,7 +176,7 @@ fn Plan.rows(self) -> List<Row> {
       place: place(pair),
       action: "deduct",
       hours: overlap.tenths * -10,
-      cents: -overlap.credit,
+      cents: -@credit(pair),
     })
   }
 
@@ -167,30 +203,77 @@ fn without(rows: [Row], others: [Row]) -> List<Row> {
   left
 }
 
-fn expected_changes(before: [Row], after: [Row]) -> List<Text> {
-  var lines = List<Text>()
+fn Row.is_paint(self) -> Bool { ["paint", "blend", "deduct"].has(@action) }
+
+fn Row.labor(self, rates: Rates) -> Int {
+  labor_cents(@hours, if @is_paint() { rates.paint } else { rates.body })
+}
+
+// The Work, Rate and Parts of a change, if there are rates.
+fn split(was: Row, now: Row, before: Plan, after: Plan) -> List<Int> {
+  (some(earlier), some(later)) = (before.rates, after.rates) else return []
+  [
+    now.labor(earlier) - was.labor(earlier),
+    now.labor(later) - now.labor(earlier),
+    (now.cents - now.labor(later)) - (was.cents - was.labor(earlier)),
+  ]
+}
+
+fn cells(amounts_in_cents: [Int]) -> Text { amounts_in_cents.map(n => signed(n)).join(" ") }
+
+fn Plan.headings(self) -> Str {
+  if @rates is none { "Hours Price" } else { "Hours Price Work Rate Parts" }
+}
+
+// Returns the table's lines, and the sums of any Work, Rate and Parts.
+fn expected_changes(earlier: Plan, later: Plan) -> (List<Text>, List<Int>) {
+  (before, after) = (earlier.rows(), later.rows())
+  missing = Row { place: "", action: "", hours: 0, cents: 0 }
+  var lines = List<Text>(), sums = split(missing, missing, earlier, later)
   for subject in Set.of((before + after).map(row => (row.place, row.action))).keys().sorted() {
     gone = without(before, after).filter(row => (row.place, row.action) == subject)
     come = without(after, before).filter(row => (row.place, row.action) == subject)
     what = "{subject.0} {subject.1}"
     for at in 0..max(gone.size, come.size) {
+      (was, now) = (gone.get(at) else missing, come.get(at) else missing)
+      columns = split(was, now, earlier, later)
+      for i, cents in columns { sums[i] += cents }
+      effect = "{signed(now.hours - was.hours)} {signed(now.cents - was.cents)} {cells(columns)}"
       lines.push(
         if at >= come.size {
-          "removed {what} {signed(-gone[at].hours)} {signed(-gone[at].cents)}"
+          "removed {what} {effect}"
         } else if at >= gone.size {
-          "added {what} {signed(come[at].hours)} {signed(come[at].cents)}"
+          "added {what} {effect}"
         } else {
-          (was, now) = (gone[at], come[at])
-          "changed {what} {signed(now.hours - was.hours)} {signed(now.cents - was.cents)}"
+          "changed {what} {effect}"
             + "was {decimal(was.hours)} hours {decimal(was.cents)}; now {decimal(now.hours)} hours {decimal(now.cents)}"
         }
       )
     }
   }
 
-  if lines.is_empty() { return ["No lines changed."] }
-  lines.insert(0, "Change Panel Operation Hours Price")
-  lines
+  if lines.is_empty() { return (["No lines changed."], sums) }
+  lines.insert(0, "Change Panel Operation {later.headings()}")
+  (lines, sums)
+}
+
+fn expected_rate_notes(before: Plan, after: Plan) -> List<Text> {
+  (some(was), some(now)) = (before.rates, after.rates) else return []
+  [("body", was.body, now.body), ("paint", was.paint, now.paint)]
+    .filter(rate => rate.1 != rate.2)
+    .map(rate => "The {rate.0} rate is now {decimal(rate.2)}, and was {decimal(rate.1)}.")
+}
+
+fn expected_breakdown(plan: Plan, at: Int) -> List<Text> {
+  rates = plan.rates else return []
+  var lines: List<Text> = ["In {title(at)} Hours Rate Price"]
+  for (kind, rate) in [("Body", rates.body), ("Paint", rates.paint)] {
+    rows = plan.rows().filter(row => row.is_paint() == (kind == "Paint"))
+    (hours, cents) = (rows.sum(row => row.hours), rows.sum(row => row.labor(rates)))
+    lines.push("{kind} labor {decimal(hours)} {decimal(rate)} {decimal(cents)}")
+  }
+
+  lines + ["Parts {decimal(plan.rows().sum(row => row.cents - row.labor(rates)))}"]
 }
 
 fn expected_note(before: Plan, after: Plan, pair: Neighbors) -> Text? {
@@ -226,11 +309,12 @@ fn expected_report(all: [Plan]) -> Text {
     (before, after) = (all[at - 1], all[at])
     net = minus(after.total(), before.total())
     lines.push("From {title(at - 1)} to {title(at)}")
-    lines.append(expected_changes(before.rows(), after.rows()))
+    (table_lines, sums) = expected_changes(before, after)
+    lines.append(table_lines + expected_rate_notes(before, after))
     lines.append(Neighbors.all.filter_map(pair => expected_note(before, after, pair)))
-    lines.push("Hours Price")
+    lines.push(after.headings())
     lines.push("Total of {title(at - 1)} {decimal(before.total().0)} {decimal(before.total().1)}")
-    lines.push("Net change {signed(net.0)} {signed(net.1)}")
+    lines.push("Net change {signed(net.0)} {signed(net.1)} {cells(sums)}")
     lines.push("Total of {title(at)} {decimal(after.total().0)} {decimal(after.total().1)}")
   }
 
@@ -244,6 +328,7 @@ fn expected_report(all: [Plan]) -> Text {
     )
   }
 
+  lines.append(expected_breakdown(all[all.size - 1], all.size - 1))
   rows = Neighbors.all.filter_map(pair => expected_row(all, pair))
   if not rows.is_empty() {
     lines.push("Overlaps not deducted in {title(all.size - 1)}:")
@@ -252,8 +337,9 @@ fn expected_report(all: [Plan]) -> Text {
   (lines + rows).join("\n")
 }
 
-fn check_report(history: [Edits], seed: u32) {
-  all = plans(history)
+fn check_report(history: [Edits], seed: u32) { check_plans(plans(history), seed) }
+
+fn check_plans(all: [Plan], seed: u32) {
   text = printed(all, seed)
   expect bare(text.lines()) == bare(expected_report(all).lines())
 
@@ -269,6 +355,30 @@ fn check_report(history: [Edits], seed: u32) {
 
 test "the report on any history is the model's, and adds up" (history: History, seed: u32) {
   check_report(history, seed)
+}
+
+test "with rates, the report on any history is the model's" (
+  history: History,
+  news: List<NewRates>,
+  seed: u32,
+) {
+  check_plans(with_rates(plans(history), news), seed)
+}
+
+// The harm, from the printed numbers alone: a cent is lost or made up between the columns.
+test "work, rate and parts add up to each price, and the breakdown to the total" (
+  history: History,
+  news: List<NewRates>,
+  seed: u32,
+) {
+  all = with_rates(plans(history), news)
+  text = printed(all, seed)
+  for row in numbers(text, ["added", "removed", "changed", "Net"]) {
+    expect row is [_, price, work, rate, parts] and work + rate + parts == price
+  }
+
+  expect numbers(text, ["Body", "Paint", "Parts"]) is [body, paint, parts]
+    and (body[0] + paint[0], body[2] + paint[2] + parts[0]) == all[all.size - 1].total()
 }
 
 test "every three edits in a row to one deduction" {
