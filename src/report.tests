@@ -203,3 +203,14 @@ test "the breakdown has all three rows, even for an original with no lines" {
 
     """)
 }
+
+test "with rates, the largest swings in labor and parts are printed to the cent" {
+  credited = rated(0, "9999.99", "1", ["1 | a | repair | 1000000 | -10000000000000000"])
+  owed = rated(1, "1", "9999.99", ["1 | a | repair | 1000000 | 10000000000000000"])
+  rows = render([credited, owed]).lines().map(row => row.words().list().join(" "))
+  expect rows.has(
+    "Net change 0.00 +20,000,000,000,000,000.00 0.00 -9,998,990,000.00 +20,000,009,998,990,000.00"
+  )
+
+  expect render([credited]).ends_with(" -10,000,009,999,990,000.00\n")
+}

@@ -35,6 +35,22 @@ code=0
 test "$code" = 1
 test "$(grep -c 'billed twice' err)" = 25000
 
+# The same with rates, at which each deduction is just enough, and then a cent short.
+rated() { cat "$1"; printf 'rate body | 50\nrate paint | %s\n' "$2"; }
+rated s0 61 > rated0
+rated s2 62 > rated2
+timeout 20 "$PROGRAM" rated0 rated2 > out
+test "$(grep -c '^changed .* paint .* +0\.01  *0\.00  *+2\.00  *-1\.99  was' out)" = 25000
+grep -q '^Net change  *0\.00  *+500\.00  *0\.00  *+50,000\.00  *-49,500\.00$' out
+grep -q '^Paint labor  *40,000\.00  *62\.00  *2,480,000\.00$' out
+
+rated s2 62.02 > short
+code=0
+timeout 20 "$PROGRAM" short > out 2> err || code=$?
+test "$code" = 1
+test "$(grep -c 'at least 24\.81 off' err)" = 25000
+test "$(grep -c ': rate paint | 62\.02$' err)" = 25000
+
 # One panel has many paint lines and many neighbors, none of which is painted.
 awk 'BEGIN {
   print "estimate LARGE\nsupplement 0"
