@@ -24,7 +24,7 @@ pub fn of(entry: Entry, rates: Rates) -> Money {
   claim result.units == exact_cents(entry, rates)
 
   per_hour: Money = rates.of(trade_of(entry.subject)).per_hour
-  per_hour.mul(entry.amount.hours, :half_up) else panic("a file with rates has limited hours")
+  (per_hour * entry.amount.hours.units).div(100, :half_up)
 }
 
 // The rest of a line's price, which includes materials and may be negative.

@@ -1,7 +1,9 @@
 // Reads a whole estimate from the text of its file.
 part parser_spec
 
-import ./estimates { Entry, Estimate, HourlyPrice, Hours, Line, Overlap, Rate, Rates, Source }
+import ./estimates {
+  Entry, Estimate, HourlyPrice, Hours, Line, Overlap, Rate, Rates, Source, Trade,
+}
 import ./panels { Pair, Spellings }
 import ./problems { Problem }
 import ./statements { Statement }
@@ -53,6 +55,9 @@ pub fn parse(text: Str) -> Estimate {
     names_in(file) == [result.name] and supplements_in(file) == [result.supplement]
   }
 
+  // The rates are just those that the file gives, each with its own line.
+  claim if succeeds { has_rates_of(result.rates, file) }
+
   var draft = Draft {}
   for index, line in text.lines() {
     spec done = file[..index]
@@ -69,6 +74,10 @@ pub fn parse(text: Str) -> Estimate {
     invariant every _, overlap in draft.overlaps { overlap.source.line_number <= index }
     invariant draft.names.map(found => found.0) == names_in(done)
     invariant draft.supplements.map(found => found.0) == supplements_in(done)
+    invariant draft.body_rates.map(found => found.0) == rates_in(done, :body)
+    invariant draft.paint_rates.map(found => found.0) == rates_in(done, :paint)
+    invariant every found in draft.body_rates { gives_rate(found.1, file, :body, found.0) }
+    invariant every found in draft.paint_rates { gives_rate(found.1, file, :paint, found.0) }
 
     draft.add(line, Source { line_number: index + 1, text: line.trim() })
 
@@ -176,6 +185,8 @@ fn is_too_large(lines: [Line]) -> Bool {
 }
 
 fn hours_volume(lines: [Line]) -> i128 {
+  claim result == unsigned_hours(positioned(lines))
+
   lines.sum(line => magnitude(line.entry.amount.hours.units))
 }
 

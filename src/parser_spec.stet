@@ -51,6 +51,28 @@ spec fn supplements_in(lines: [Str]) -> [Int] {
   })
 }
 
+spec fn rates_in(lines: [Str], trade: Trade) -> [HourlyPrice] {
+  lines.filter_map(line => if meaning(line) is some(:rate(named, per_hour)) and named == trade {
+    some(per_hour)
+  } else {
+    none
+  })
+}
+
+// The source is a line of the file that gives this rate.
+spec fn gives_rate(source: Source, file: [Str], trade: Trade, per_hour: HourlyPrice) -> Bool {
+  quotes(source, file)
+    and meaning(file[source.line_number - 1]) is some(:rate(named, given))
+    and named == trade
+    and given == per_hour
+}
+
+spec fn has_rates_of(rates: Rates?, file: [Str]) -> Bool {
+  known = rates else return rates_in(file, :body).size == 0 and rates_in(file, :paint).size == 0
+  gives_rate(known.body.source, file, :body, known.body.per_hour)
+    and gives_rate(known.paint.source, file, :paint, known.paint.per_hour)
+}
+
 // Two lines don't give one overlap different hours.
 spec fn agree(a: Str, b: Str) -> Bool {
   if meaning(a) is some(:overlap(pair, hours, _))
@@ -70,11 +92,23 @@ spec fn unsigned(units: Int) -> Int {
   if units < 0 { -units } else { units }
 }
 
+spec fn unsigned_hours(billed: [(Entry, Int)]) -> Int {
+  billed.sum(line => unsigned(line.0.amount.hours.units))
+}
+
 // NOTES.md's limit of 10^16, in hundredths.
 spec fn are_small_enough(billed: [(Entry, Int)]) -> Bool {
   limit = 100 * 10.power(16)
-  billed.sum(line => unsigned(line.0.amount.hours.units)) <= limit
+  unsigned_hours(billed) <= limit
     and billed.sum(line => unsigned(line.0.amount.price.units)) <= limit
+}
+
+// There are no rates, or else one of each and at most 1,000,000 hours.
+spec fn has_sound_rates(file: [Str]) -> Bool {
+  body = rates_in(file, :body).size
+  paint = rates_in(file, :paint).size
+  (body == 0 and paint == 0)
+    or (body == 1 and paint == 1 and unsigned_hours(billed_in(file, file.size)) <= 100 * 1_000_000)
 }
 
 spec fn is_well_formed(file: [Str]) -> Bool {
@@ -82,6 +116,7 @@ spec fn is_well_formed(file: [Str]) -> Bool {
     and names_in(file).size == 1
     and supplements_in(file).size == 1
     and are_small_enough(billed_in(file, file.size))
+    and has_sound_rates(file)
 }
 
 // Each of the first `count` lines that can't be understood has a problem that cites just that line.

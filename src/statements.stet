@@ -91,6 +91,18 @@ pub fn read(line: Str) -> Statement {
       and spells(written, hours.units)
   }
 
+  // Nor is a rate, which has the kind of labor and the price that are written.
+  claim if succeeds and result is not (:blank | :entry(_, _)) {
+    (result is :rate(_, _)) == (cut_keyword(content).0.lower_ascii() == "rate")
+  }
+
+  claim if succeeds and result is :rate(trade, per_hour) {
+    columns(cut_keyword(content).1) is [kind, written]
+      and kind.lower_ascii() == trade.name
+      and spells(written, per_hour.units)
+      and 100 <= per_hour.units <= 999_999
+  }
+
   // The harm: a deduction, or an overlap that calls for one, adds to the bill.
   claim if succeeds and result is :entry(entry, _) and entry.subject is :deduction(_) {
     entry.amount.hours <= 0 and entry.amount.price <= 0
