@@ -1,5 +1,5 @@
 // The rule that paint labor shared by two panels is billed only once.
-import ./estimates { Entry, Estimate, Line, Money, Overlap, Rates, Source, Subject }
+import ./estimates { Amount, Entry, Estimate, Line, Money, Overlap, Rates, Source, Subject }
 import ./labor
 import ./panels { Pair, Panel }
 import ./problems { Problem }
@@ -171,6 +171,27 @@ pub proof fn double_billing_is_cited(estimate: Estimate, a: Line, b: Line, pair:
   prove overlap_citations(estimate, estimate.overlaps.entry_list()).has(cited)
 }
 
+// The harm: the hours are deducted, but I still pay for some of them. What's taken off is short of
+// their exact worth by less than half a cent, or else it cancels one of the paint lines.
+pub proof fn shared_labor_comes_off_the_price(
+  revision: Accepted,
+  rates: Rates,
+  pair: Pair,
+  deduction: Line,
+) {
+  require revision.estimate.rates == rates, revision.estimate.lines.has(deduction)
+  require deduction.entry.subject == :deduction(pair), deduction.entry.amount.hours <= 0
+
+  spec taken_off = -deduction.entry.amount.price.units
+  spec hundredths = -deduction.entry.amount.hours.units
+  claim 100 * taken_off + 50 > hundredths * rates.paint.per_hour.units
+    or any line in revision.estimate.lines {
+      line.entry.subject is :work(panel, :paint)
+        and (panel == pair.first or panel == pair.second)
+        and line.entry.amount.price.units <= taken_off
+    }
+}
+
 fn unsettled_overlaps(estimate: Estimate) -> List<Problem> {
   claim result.is_empty() == settles_every_overlap(estimate)
   claim citations(result) == overlap_citations(estimate, estimate.overlaps.entry_list())
@@ -226,6 +247,19 @@ fn find_fault(
   rates: Rates?,
 ) -> Fault? {
   claim (result is none) == is_settled(first, second, deductions, overlap, rates)
+
+  // The amount that a message asks for is the least that would do.
+  claim if result is some(:too_little(least, _)) {
+    every price: Money {
+      offer = Entry {
+        ..deductions[0].entry,
+        amount: Amount { ..deductions[0].entry.amount, price },
+      }
+
+      takes_off_enough(first[0].entry, second[0].entry, offer, rates)
+        == (price.units + least.units <= 0)
+    }
+  }
 
   if first.is_empty() or second.is_empty() {
     return if deductions.is_empty() { none } else { :not_due }
