@@ -33,7 +33,7 @@ pub fn net_effect(changes: [Change]) -> Amount {
 }
 
 // The entries of the earlier revision that are listed as removed or changed.
-spec fn old_sides(changes: [Change]) -> [Entry] {
+pub spec fn old_sides(changes: [Change]) -> [Entry] {
   changes.filter_map(change => match change {
     :removed(entry) | :changed(entry, _) => some(entry)
     :added(_) => none
@@ -41,7 +41,7 @@ spec fn old_sides(changes: [Change]) -> [Entry] {
 }
 
 // The entries of the later revision that are listed as added or changed.
-spec fn new_sides(changes: [Change]) -> [Entry] {
+pub spec fn new_sides(changes: [Change]) -> [Entry] {
   changes.filter_map(change => match change {
     :added(entry) | :changed(_, entry) => some(entry)
     :removed(_) => none
@@ -53,7 +53,7 @@ spec fn surplus(entry: Entry, entries: [Entry], others: [Entry]) -> Int {
   max(entries.count_of(entry) - others.count_of(entry), 0)
 }
 
-spec fn cents(entries: [Entry]) -> Int { entries.sum(entry => entry.amount.price.units) }
+pub spec fn cents(entries: [Entry]) -> Int { entries.sum(entry => entry.amount.price.units) }
 spec fn hundredths(entries: [Entry]) -> Int { entries.sum(entry => entry.amount.hours.units) }
 
 // Returns the changes in order of panel and then operation, whatever order the lines are in.

@@ -33,7 +33,21 @@ pub fn parts(entry: Entry, rates: Rates) -> Money { entry.amount.price - of(entr
 // A revision's total, as the hours and price of each kind of labor, and the price of its parts.
 pub data Breakdown { body: Amount = Amount {}, paint: Amount = Amount {}, parts: Money = 0 }
 
+spec fn is_labor_of(sum: Amount, lines: [Line], rates: Rates) -> Bool {
+  sum.hours.units == lines.sum(line => line.entry.amount.hours.units)
+    and sum.price.units == lines.sum(line => exact_cents(line.entry, rates))
+}
+
 pub fn breakdown(lines: [Line], rates: Rates) -> Breakdown {
+  claim is_labor_of(result.body, lines.filter(line => not is_paint_work(line.entry)), rates)
+  claim is_labor_of(result.paint, lines.filter(line => is_paint_work(line.entry)), rates)
+
+  // The harm: the rows don't add up to the revision's total.
+  claim result.body.hours.units + result.paint.hours.units
+    == lines.sum(line => line.entry.amount.hours.units)
+  claim result.body.price.units + result.paint.price.units + result.parts.units
+    == lines.sum(line => line.entry.amount.price.units)
+
   var sums = Breakdown {}
   for line in lines {
     amount = Amount { hours: line.entry.amount.hours, price: of(line.entry, rates) }
