@@ -150,6 +150,8 @@ fn put_in_order(take revisions: List<Revision>) -> List<Accepted> {
   }
 
   proof neighbors_suffice(sorted)
+
+  // The prover can do without this one, but it says why the order of the files doesn't matter.
   prove all_go_together(sorted) == all_go_together(unsorted)
   if not messages.is_empty() { fail Refusal.invalid(messages) }
 
