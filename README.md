@@ -1,7 +1,8 @@
 # estdiff
 
 Prints what changed between revisions (supplements) of a collision repair estimate, and rejects a
-revision that bills the paint labor of overlapping panels twice.
+revision that bills the paint labor of overlapping panels twice. If the revisions give their
+[labor rates](#labor-rates), it also tells more work from a raised rate or a dearer part.
 
     stet build
     tmp/main examples/original.txt examples/supplement-1.txt
@@ -84,9 +85,9 @@ unless a panel is painted at no charge. No other deduction is allowed.
 **Rates are taken as the file gives them, so check them against those that you agreed to.** A paint
 rate that's too low lets a small deduction pass, and makes labor look like parts.
 
-Paint, blend and deduct lines use the paint rate, and all others the body rate. A line's labor is its
-hours times its rate, rounded to the nearest cent, with halves away from zero. The rest of its price
-is parts, which includes materials and may be negative.
+Paint, blend and deduct lines use the paint rate, and all others the body rate. A line's labor is
+its hours times its rate, rounded to the nearest cent, with halves away from zero. The rest of its
+price is parts, which includes materials and may be negative.
 
 With rates, a deduction must take off at least its labor, or the price of the cheaper of the two
 paint lines if that's less. Otherwise the revision is rejected, and the message gives the least
@@ -150,21 +151,30 @@ The proofs cover every input, for runs that don't run out of memory or stop on a
 - A numbered line is for the panels and the operation in its second and third columns.
 - A line whose first word is `overlap` declares the two panels and the hours that it gives, and no
   other line declares any.
-- The estimate has just the overlaps, the name and the supplement number that its lines give.
+- A line whose first word is `rate` gives the body or paint rate that's written, from 1.00 to
+  9999.99, and no other line gives any.
+- The estimate has just the overlaps, the rates, the name and the supplement number that its lines
+  give.
 - A file whose lines are all understood is malformed if, and only if, it doesn't have exactly one
-  name and one number, gives an overlap different hours, or has amounts too large to add up.
+  name and one number, gives an overlap different hours, has amounts too large to add up, gives a
+  rate twice or without the other, or has rates and more than 1,000,000 hours.
 
 The rest of reading one line is only tested: which lines are understood, how one is split into
 columns and words, what an `estimate` or `supplement` line says, and which names are the same panel.
-So it's only tested that case, spacing and the style of punctuation don't matter in a panel's name.
+So it's only tested that case, spacing and the style of punctuation don't matter in a panel's name,
+and that a missing rate is named.
 
 **The overlap rules**
 
 - A revision is accepted if it follows the overlap rules, and only then. So in an accepted one, a
   declared overlap whose panels are both painted is deducted exactly once.
+- In an accepted revision with rates, each deduction takes off at least its labor, or the cheaper
+  paint line's price if that's less. The amount that's worked out for a message is the least that
+  would do.
 - Two panels make the same pair whichever way around they're given.
 - Each overlap at fault gets one message, which cites just a declaration of it, the paint lines of
-  its two panels and its deductions. A deduction that isn't declared gets one that cites just itself.
+  its two panels and its deductions, and any paint rate if the deduction's price is the only fault.
+  A deduction that isn't declared gets one that cites just itself.
 
 Which fault a message names, and how it and its cited lines are printed, are only tested.
 
@@ -178,6 +188,18 @@ Which fault a message names, and how it and its cited lines are printed, are onl
 That's proved of the list of changes, and not of the printed table. The table, its order, showing a
 removal and an addition as one change, the notes on declarations, the printed totals and the overall
 difference are only tested.
+
+**Labor and parts**
+
+- A line's labor is its hours times the rate for its operation, rounded as [above](#labor-rates).
+- Each change's Work, Rate and Parts are as defined there, and Net change has their sums. On every
+  change and on Net change, the three add up to the price, to the cent.
+- The breakdown's body and paint labor are the sums over their lines. With its parts, they add up to
+  the revision's total, in hours and price.
+
+That's proved of the amounts, and not of the printed tables. That the report works them out with the
+right revisions' rates and puts them in the right columns is only tested. So are the notes on rates,
+and that the report on files without rates is as it was.
 
 **The overlaps that weren't deducted**
 
@@ -195,7 +217,7 @@ spelling of their panels are only tested.
 **The whole run**
 
 - Files that can be read are accepted if, and only if, each is well formed and follows the overlap
-  rules, and they all name one estimate and have different numbers.
+  rules, they all name one estimate and have different numbers, and all or none have rates.
 - Each file on the command line then reaches the report once, in order of supplement number, and has
   a comparison with the one before it. Otherwise there's no report.
 - The report is then sent to standard output. The exit code is 0 if it was written, and 3 if not.
@@ -210,9 +232,9 @@ the exit code for wrong arguments are only tested.
 revisions whose deductions are added, removed, repriced and turned around, and add up the printed
 rows. The histories have every operation, and overlaps that are dropped or aren't due. The tests
 compare the messages and cited lines with another model's, for up to four files with three overlaps
-each. They try every dash, quotation mark and invisible character in a panel's name, misspell each
-letter of an overlap's names, and run the built program on estimates of up to 150,000 lines,
-including lopsided ones.
+each. Both models are run with and without rates. The tests try every dash, quotation mark and
+invisible character in a panel's name, misspell each letter of an overlap's names, and run the built
+program on estimates of up to 150,000 lines, including lopsided ones.
 
-**Checked at run time.** Arithmetic is checked for overflow. That the limit on amounts rules one out
-is only tested, on the largest amounts.
+**Checked at run time.** Arithmetic is checked for overflow. That the limits on amounts, hours and
+rates rule one out is only tested, on the largest amounts.
