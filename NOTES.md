@@ -2,7 +2,10 @@
 
 ## Open questions about the spec
 
-None.
+- Should `LTfender`, with no space, be `left fender`? The ticket on LT and RT speaks only of a first
+  word, but rule 2 makes `LTfender` the same as `LT fender`, and otherwise leaving out a space would
+  get shared paint work paid twice. So it is. The cost is that `L trim`, which is `LT rim` spaced
+  another way, is the same panel as `left rim`, and `R trim` as `right rim`.
 
 ## Rules that must always hold
 
@@ -26,7 +29,11 @@ None.
     change. The breakdown adds up to its revision's total.
 11. In an accepted revision with rates, each deduction takes off at least its labor, or the cheaper
     paint line's price if that's less.
-12. Files without rates get the report and the exit code that they got before there were rates.
+12. Files without rates get the report and the exit code that they got before there were rates,
+    except where reading LT, LH, RT and RH as sides changes a name or makes two names one panel.
+13. Changing a name's first word from `left` to `LT` or `LH`, or from `right` to `RT` or `RH`, never
+    changes whether a revision is accepted, and never shows as a change.
+14. A left panel is never taken for a right one.
 
 ## Other rules
 
@@ -48,7 +55,8 @@ None.
   the same hours and price isn't a change.
 - A rejection cites every line at fault, however long that makes it. Each overlap's message has
   every paint line of its panels.
-- A line of more than 500 characters is malformed, unless it's a comment or blank.
+- A line of more than 500 characters is malformed, unless it's a comment or blank. They're counted
+  as written, so `LT` is two.
 - The files must all name the same estimate, ignoring case, and have different supplement numbers.
   The numbers may have gaps. Either all of them have rates or none does.
 - A rate that's given twice makes the file malformed, even if it's the same both times. A missing
@@ -62,20 +70,22 @@ None.
 - A line is "changed" if its panel and operation stay the same. Going from repair to replace is a
   removal and an addition. If several lines for the same work differ, they're paired in order of
   hours and then price.
-- Changes are listed by panel, ignoring its spaces, and then by operation.
+- Changes are listed by panel, as it's shown but ignoring its spaces, and then by operation.
 - Invisible characters in a panel's name are ignored, and two apostrophes are a double quotation
   mark. Other punctuation counts, so `hood.` isn't `hood`.
 - A panel is shown in lower case, with straight quotation marks. If a file spaces its name in
   several ways, the one with the most words is shown. A removed line is spelled as in the earlier
   revision, and others as in the later.
+- A side is spelled out only where LT, LH, RT or RH is the whole first word. So `LTfender` is shown
+  and ordered as `ltfender`, unless its file also names that panel in a way that's spelled out.
 - Overlaps that are newly declared, altered or dropped are noted below the changes. They have no
   effect on totals. The note on a dropped one warns if that revision paints both panels.
 - Each changed rate gets a note, body first, just ahead of the notes on overlaps.
 - With three or more revisions, the comparisons are followed by the overall difference from first to
   last. That's in hours and price alone, even with rates, and comes before the breakdown.
 - The list of overlaps not deducted has each pair once. Its rows, and the panels in a pair, are
-  ordered by name, ignoring spaces, as the notes on overlaps are. Panels are spelled as in the last
-  revision.
+  ordered by the names shown, ignoring spaces, as the notes on overlaps are. Panels are spelled as
+  in the last revision.
 - The problems of all the files are shown together, and the exit code is 2 if any is malformed. A
   file that can't be read stops the run first. Whether the files belong together, which
   includes whether only some have rates, is only checked once none is malformed or rejected.
