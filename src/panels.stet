@@ -20,11 +20,13 @@ pub fn Name.read(typed: Str) -> Name? {
 
   spelling = unicode.name_key(unicode.words(visible).join(" "))
   if spelling.is_empty() or spelling.has('+') { return none }
+  Name { panel: Panel(unspaced(spelling)), spelling }
+}
 
+fn unspaced(spelling: Str) -> Text {
   // Closing a gap can put an accent next to its letter, and then the two have to be joined.
-  unspaced = spelling.replace(" ", "").replace("''", "\"")
-  key = if unspaced.is_ascii() { unspaced } else { unicode.name_key(unspaced) }
-  Name { panel: Panel(key), spelling }
+  closed = spelling.replace(" ", "").replace("''", "\"")
+  if closed.is_ascii() { closed } else { unicode.name_key(closed) }
 }
 
 // What a reader takes a character for, or none if it can't be seen.
@@ -90,4 +92,23 @@ pub fn Spellings.of(self, panel: Panel) -> Text {
   if @by_panel.get(panel) is some(spelling) { spelling } else { Text(panel) }
 }
 
-pub fn Spellings.of_pair(self, pair: Pair) -> Text { "{@of(pair.first)} + {@of(pair.second)}" }
+pub fn Spellings.of_pair(self, pair: Pair) -> Text {
+  (first, second) = @in_order(pair)
+  "{@of(first)} + {@of(second)}"
+}
+
+// Panels are listed by the names that are shown, ignoring spaces.
+pub fn Spellings.sort_key(self, panel: Panel) -> Text { unspaced(@of(panel)) }
+
+pub fn Spellings.pair_sort_key(self, pair: Pair) -> (Text, Text) {
+  (a, b) = (@sort_key(pair.first), @sort_key(pair.second))
+  if b < a { (b, a) } else { (a, b) }
+}
+
+// The pair's two panels, in the order that they're shown.
+pub fn Spellings.in_order(self, pair: Pair) -> (Panel, Panel) {
+  claim result == (pair.first, pair.second) or result == (pair.second, pair.first)
+
+  (a, b) = (pair.first, pair.second)
+  if @sort_key(b) < @sort_key(a) { (b, a) } else { (a, b) }
+}

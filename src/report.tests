@@ -30,6 +30,25 @@ test "each change is shown with its effect on the totals" {
     """
 }
 
+test "a panel's work comes ahead of its deductions, and those ahead of a longer name" {
+  later = revision(1, [
+    "overlap roof + hood | 0.4",
+    "1 | hood #2 | supply | 0 | 1",
+    "2 | roof + hood | deduct | -0.4 | -1",
+    "3 | roof | paint | 1 | 1",
+    "4 | hood | supply | 0 | 1",
+    "5 | hood | paint | 1 | 1",
+  ])
+
+  expect render([revision(0, []), later]).contains("""
+    added   hood         paint      +1.00  +1.00
+    added   hood         supply      0.00  +1.00
+    added   hood + roof  deduct     -0.40  -1.00
+    added   hood #2      supply      0.00  +1.00
+    added   roof         paint      +1.00  +1.00
+    """)
+}
+
 test "three revisions make two comparisons and an overall change" {
   expect render([revision(1, []), revision(2, [hood]), revision(4, [hood])]) == """
     Estimate A
