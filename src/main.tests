@@ -180,8 +180,8 @@ test "an overlap whose paint line names the panel another way is listed" with sc
 
     From the original to supplement 1
 
-    Change  Panel      Operation  Hours    Price
-    added   lt fender  paint      +2.20  +136.40
+    Change  Panel     Operation  Hours    Price
+    added   l fender  paint      +2.20  +136.40
 
                            Hours    Price
     Total of the original   4.80   297.60
@@ -199,7 +199,7 @@ test "an overlap whose paint line names the panel another way is listed" with sc
       overlap,
       hood,
       "4 | left fender | repair | 2 | 124.00",
-      "5 | LT fender | paint | 2.2 | 136.40",
+      "5 | L fender | paint | 2.2 | 136.40",
     ])
     expect run_command("s0 s1") == CommandResult { stdout: expected }
   })
@@ -738,5 +738,32 @@ test "the most hours at the highest and lowest rates" with scenarios {
 
   scenarios.run(main, autostart: false, () => {
     expect run_on([("a", earlier), ("b", later)]) == CommandResult { stdout: expected }
+  })
+}
+
+test "painting LT fender makes the left fender's deduction due" with scenarios {
+  expected = """
+    s1: rejected: shared paint labor on hood + left fender is billed twice: 0.40 hours must be deducted
+      s1:3: overlap hood + left fender | 0.4
+      s1:4: 1 | hood | paint | 2.8 | 173.60
+      s1:6: 5 | LT fender | paint | 2.2 | 136.40
+
+    """
+
+  repair = "4 | left fender | repair | 2 | 124.00"
+  scenarios.run(main, autostart: false, () => {
+    write_revision(0, [overlap, hood, repair])
+    write_revision(1, [overlap, hood, repair, "5 | LT fender | paint | 2.2 | 136.40"])
+    expect run_command("s0 s1") == CommandResult { exit_code: 1, stderr: expected }
+  })
+}
+
+test "respacing a shortened side doesn't get out of a deduction" with scenarios {
+  declared = each("left fender", "LT fender", "LHfender")
+  painted = each("LTfender", "L H fender", "LT-Fender")
+  scenarios.run(main, autostart: false, () => {
+    write_revision(0, ["overlap hood + {declared} | 0.4", hood, "2 | {painted} | paint | 2 | 124"])
+    expect run_command("s0") is CommandResult { exit_code: 1, stdout: "", stderr, .. }
+      and stderr.contains("billed twice")
   })
 }

@@ -2,15 +2,16 @@
 // rule can't be dodged by writing it another way.
 import unicode
 
-// A panel's name with its spaces left out. It's for comparing, and `Spellings` has the one to show.
+// A panel's name with its spaces left out and its side in full. It's for comparing, and `Spellings`
+// has the one to show.
 pub type Panel = distinct Text
 
 // A panel as one line names it. The spelling is in lower case, with one space between its words.
 pub data Name { panel: Panel, spelling: Text }
 
 // Ignores case, spacing, invisible characters and the style of punctuation, and reads a dash or an
-// underscore as a space. Returns none if nothing is left, or if the name has the + that joins a
-// pair.
+// underscore as a space. A first word of LT, LH, RT or RH is spelled out. Returns none if nothing
+// is left, or if the name has the + that joins a pair.
 pub fn Name.read(typed: Str) -> Name? {
   // NFKC would turn an acute accent that stands for an apostrophe into a mark on its neighbor.
   var visible = ""
@@ -18,9 +19,32 @@ pub fn Name.read(typed: Str) -> Name? {
     if plain_form(c) is some(plain) { visible.push_char(plain) }
   }
 
-  spelling = unicode.name_key(unicode.words(visible).join(" "))
-  if spelling.is_empty() or spelling.has('+') { return none }
-  Name { panel: Panel(unspaced(spelling)), spelling }
+  written = unicode.name_key(unicode.words(visible).join(" "))
+  if written.is_empty() or written.has('+') { return none }
+
+  // A longer word, such as "rtv", only looks as if it starts with a side.
+  spelling = if written.cut(' ').0.size == 2 { with_side_in_full(written) } else { written }
+  Name { panel: panel_of(spelling), spelling }
+}
+
+// Spacing can't tell panels apart, and "ltfender" is "lt fender". So here a side is spelled out
+// whether or not it's a word of its own, and even if an accent has been joined to its last letter.
+fn panel_of(spelling: Str) -> Panel {
+  closed = unspaced(spelling)
+  if closed.is_ascii() { return Panel(with_side_in_full(closed)) }
+  Panel(unicode.name_key(with_side_in_full(unicode.nfd(closed))))
+}
+
+fn with_side_in_full(take name: Text) -> Text {
+  if (name.strip_prefix("lt") else name.strip_prefix("lh")) is some(rest) { return "left" + rest }
+  if (name.strip_prefix("rt") else name.strip_prefix("rh")) is some(rest) { return "right" + rest }
+  name
+}
+
+// Any other panel has just one name, apart from its spacing. This doesn't look at the side's last
+// letter, which may have an accent joined to it.
+fn may_be_shortened(panel: Panel) -> Bool {
+  Text(panel).starts_with("lef") or Text(panel).starts_with("rig")
 }
 
 fn unspaced(spelling: Str) -> Text {
@@ -78,15 +102,22 @@ pub type Spellings { by_panel: Map<Panel, Text> }
 
 pub fn Spellings.new() -> Spellings { Spellings { by_panel: Map() } }
 
-// Keeps the spelling that has the most words, and of those the first in alphabetical order, so that
-// the order of the lines makes no difference.
+// Prefers a spelling that has its side in full, then the one that has the most words, and then the
+// first in alphabetical order, so that the order of the lines makes no difference.
 pub fn Spellings.note(edit self, name: Name) {
-  if not name.spelling.has(' ') { return }
-  if @by_panel.get(name.panel) is some(kept) and not is_better(name.spelling, kept) { return }
-  @by_panel[name.panel] = name.spelling
+  is_one_word = not name.spelling.has(' ')
+  if is_one_word and not may_be_shortened(name.panel) { return }
+  shown = if is_one_word { unspaced(name.spelling) } else { name.spelling }
+  if @by_panel.get(name.panel) is some(kept) and not is_better(shown, kept, name.panel) { return }
+  @by_panel[name.panel] = shown
 }
 
-fn is_better(a: Str, b: Str) -> Bool { a != b and (-a.count(" "), a) < (-b.count(" "), b) }
+fn is_better(a: Str, b: Str, panel: Panel) -> Bool { a != b and rank(a, panel) < rank(b, panel) }
+
+fn rank(spelling: Str, panel: Panel) -> (Bool, Int, Str) {
+  is_shortened = unspaced(spelling) != Text(panel)
+  (is_shortened, -spelling.count(" "), spelling)
+}
 
 pub fn Spellings.of(self, panel: Panel) -> Text {
   if @by_panel.get(panel) is some(spelling) { spelling } else { Text(panel) }
@@ -98,7 +129,9 @@ pub fn Spellings.of_pair(self, pair: Pair) -> Text {
 }
 
 // Panels are listed by the names that are shown, ignoring spaces.
-pub fn Spellings.sort_key(self, panel: Panel) -> Text { unspaced(@of(panel)) }
+pub fn Spellings.sort_key(self, panel: Panel) -> Text {
+  if may_be_shortened(panel) { unspaced(@of(panel)) } else { Text(panel) }
+}
 
 pub fn Spellings.pair_sort_key(self, pair: Pair) -> (Text, Text) {
   (a, b) = (@sort_key(pair.first), @sort_key(pair.second))

@@ -46,6 +46,64 @@ test "a panel is shown with the most words that any line gives it, in any order"
   expect spellings.of(Panel("leftreardoor")) == best
 }
 
+const sides = [("LT", "left"), ("lh", "left"), ("Rt", "right"), ("rH", "right")]
+
+test "as a first word, LT and LH are left, and RT and RH are right" {
+  (short, side) = each(sides)
+  gap = each(" ", " \t", "-", "_", "\u{a0}")
+  expect Name.read(" {short}{gap}Fender")
+    == Name { panel: Panel("{side}fender"), spelling: "{side} fender" }
+  expect Name.read(short) == Name { panel: Panel(side), spelling: side }
+}
+
+expect Name.read("LT RT door")?.spelling == "left rt door"
+
+test "nothing else is short for a side" {
+  typed =
+    each("l fender", "fender lt", "lf fender", "lft fender", "lt. fender", "rtv sealant", "lo")
+  expect Name.read(typed)?.spelling == typed
+  expect panel(typed) != panel(each("left fender", "fender left", "right sealant"))
+}
+
+test "a shortened side is the same panel however it's spaced, and whatever follows it" (end: Text) {
+  for (short, side) in sides {
+    for rest in [end, "\u{307}{end}", "\u{323}\u{307}{end}"] {
+      expect Name.read("{short} {rest}") == Name.read("{side} {rest}")
+      expect panel("{short}{rest}") == panel("{side} {rest}")
+      expect panel("{short[..1]} {short[1..]}{rest}") == panel("{side} {rest}")
+    }
+  }
+}
+
+test "a left panel is never a right one" (a: Text, b: Text) {
+  for left in ["left", "LT", "LH"] {
+    for right in ["right", "RT", "RH"] {
+      one = panel("{left} {a}") else continue
+      expect one != panel("{right} {a}") and one != panel("{right} {b}")
+    }
+  }
+}
+
+fn shown(typed: [Str]) -> Text {
+  names = typed.map(one => Name.read(one) else panic("that's a name"))
+  var spellings = Spellings.new()
+  for name in names { spellings.note(name) }
+  spellings.of(names[0].panel)
+}
+
+test "a name that only starts like a side is shown as it's written" {
+  typed = each("RTV sealant", "RTV", "rheostat", "L trim", "LTfender", "lh\u{307}", "lt\u{327}a")
+  expect shown([typed]) == unicode.name_key(typed)
+}
+
+expect shown(["left6''"]) == "left6\""
+
+test "a panel is shown with its side in full if any line has it so, in any order" {
+  short = each("LTfrontdoor", "LTfront door", "L H front door")
+  (full, expected) = each(("LT front door", "left front door"), ("leftfrontdoor", "leftfrontdoor"))
+  expect shown([short, full]) == expected and shown([full, short]) == expected
+}
+
 // The characters that have any of these properties, by Unicode's own tables.
 fn characters(properties: [Str]) -> List<Char> {
   var found = List<Char>()
