@@ -767,3 +767,231 @@ test "respacing a shortened side doesn't get out of a deduction" with scenarios 
       and stderr.contains("billed twice")
   })
 }
+
+test "shortening a side is no change to a line, a deduction or an overlap" with scenarios {
+  earlier = """
+    estimate CLM-9
+    supplement 0
+    overlap hood + left fender | 0.4
+    1 | hood | paint | 2.8 | 173.60
+    2 | left fender | paint | 2.2 | 136.40
+    3 | hood + left fender | deduct | -0.4 | -24.80
+    4 | RH door | repair | 2 | 124.00
+    """
+
+  later = """
+    estimate CLM-9
+    supplement 1
+    overlap LT Fender + hood | 0.4
+    1 | hood | paint | 2.8 | 173.60
+    2 | lh fender | paint | 2.2 | 136.40
+    3 | hood + Lt Fender | deduct | -0.4 | -24.80
+    4 | RT Door | repair | 2 | 124.00
+    """
+
+  expected = """
+    Estimate CLM-9
+
+    From the original to supplement 1
+
+    No lines changed.
+
+                           Hours   Price
+    Total of the original   6.60  409.20
+    Net change              0.00    0.00
+    Total of supplement 1   6.60  409.20
+
+    """
+
+  scenarios.run(main, autostart: false, () => {
+    expect run_on([("a", earlier), ("b", later)]) == CommandResult { stdout: expected }
+  })
+}
+
+test "changes are shown and ordered with their sides spelled out" with scenarios {
+  earlier = """
+    estimate CLM-9
+    supplement 0
+    1 | right door | repair | 2 | 124.00
+    2 | LH mirror | refit | 0.3 | 18.60
+    """
+
+  later = """
+    estimate CLM-9
+    supplement 1
+    1 | roof | repair | 1 | 62.00
+    2 | RT Door | repair | 3.5 | 217.00
+    3 | lower grille | replace | 0.5 | 131.00
+    4 | RH headlamp | align | 0.5 | 31.00
+    5 | LT mirror | replace | 0.6 | 237.20
+    """
+
+  expected = """
+    Estimate CLM-9
+
+    From the original to supplement 1
+
+    Change   Panel           Operation  Hours    Price
+    removed  left mirror     refit      -0.30   -18.60
+    added    left mirror     replace    +0.60  +237.20
+    added    lower grille    replace    +0.50  +131.00
+    changed  right door      repair     +1.50   +93.00  was 2.00 hours, 124.00; now 3.50 hours, 217.00
+    added    right headlamp  align      +0.50   +31.00
+    added    roof            repair     +1.00   +62.00
+
+                           Hours    Price
+    Total of the original   2.30   142.60
+    Net change             +3.80  +535.60
+    Total of supplement 1   6.10   678.20
+
+    """
+
+  scenarios.run(main, autostart: false, () => {
+    expect run_on([("a", earlier), ("b", later)]) == CommandResult { stdout: expected }
+  })
+}
+
+test "a rejection spells out the sides, and quotes the lines as they're written" with scenarios {
+  file = """
+    estimate CLM-9
+    supplement 0
+    overlap RT door + right fender | 0.4
+    1 | right door | paint | 2.4 | 148.80
+    2 | RH Fender | paint | 2.2 | 136.40
+    """
+
+  expected = """
+    a: rejected: shared paint labor on right door + right fender is billed twice: 0.40 hours must be deducted
+      a:3: overlap RT door + right fender | 0.4
+      a:4: 1 | right door | paint | 2.4 | 148.80
+      a:5: 2 | RH Fender | paint | 2.2 | 136.40
+
+    """
+
+  scenarios.run(main, autostart: false, () => {
+    expect run_on([("a", file)]) == CommandResult { exit_code: 1, stderr: expected }
+  })
+}
+
+test "with rates, a shortened side is deducted, and is spelled out in the list" with scenarios {
+  file = """
+    estimate CLM-9
+    supplement 0
+    rate body | 62.00
+    rate paint | 58.50
+    overlap hood + RT fender | 0.4
+    overlap LH fender + hood | 0.4
+    1 | hood | paint | 2.8 | 163.80
+    2 | right fender | paint | 2.2 | 128.70
+    3 | RH fender + hood | deduct | -0.4 | -23.40
+    4 | LT fender | repair | 1 | 62.00
+    """
+
+  expected = """
+    Estimate CLM-9
+
+    Accepted the original: 5.60 hours, 331.10
+
+    In the original  Hours   Rate   Price
+    Body labor        1.00  62.00   62.00
+    Paint labor       4.60  58.50  269.10
+    Parts                            0.00
+
+    Overlaps not deducted in the original:
+      hood + left fender, 0.40 hours: no paint line for left fender.
+
+    """
+
+  scenarios.run(main, autostart: false, () => {
+    expect run_on([("a", file)]) == CommandResult { stdout: expected }
+  })
+}
+
+test "an overlap can't be deducted again by shortening its side" with scenarios {
+  file = """
+    estimate CLM-9
+    supplement 0
+    overlap hood + left fender | 0.4
+    1 | hood | paint | 2.8 | 173.60
+    2 | left fender | paint | 2.2 | 136.40
+    3 | hood + left fender | deduct | -0.4 | -24.80
+    4 | hood + LT fender | deduct | -0.4 | -24.80
+    """
+
+  expected = """
+    a: rejected: the overlap hood + left fender is deducted more than once
+      a:3: overlap hood + left fender | 0.4
+      a:4: 1 | hood | paint | 2.8 | 173.60
+      a:5: 2 | left fender | paint | 2.2 | 136.40
+      a:6: 3 | hood + left fender | deduct | -0.4 | -24.80
+      a:7: 4 | hood + LT fender | deduct | -0.4 | -24.80
+
+    """
+
+  scenarios.run(main, autostart: false, () => {
+    expect run_on([("a", file)]) == CommandResult { exit_code: 1, stderr: expected }
+  })
+}
+
+test "a panel can't overlap itself by shortening its side" with scenarios {
+  file = """
+    estimate CLM-9
+    supplement 0
+    overlap LT door + left door | 0.4
+    1 | left door | paint | 2.4 | 148.80
+    """
+
+  expected = """
+    a: expected two different panels, as in: hood + left fender
+      a:3: overlap LT door + left door | 0.4
+
+    """
+
+  scenarios.run(main, autostart: false, () => {
+    expect run_on([("a", file)]) == CommandResult { exit_code: 2, stderr: expected }
+  })
+}
+
+test "no other abbreviation is read, and a left panel isn't a right one" with scenarios {
+  earlier = """
+    estimate CLM-9
+    supplement 0
+    1 | left fender | repair | 2 | 124.00
+    2 | LT door | repair | 1 | 62.00
+    """
+
+  later = """
+    estimate CLM-9
+    supplement 1
+    1 | L fender | repair | 2 | 124.00
+    2 | RT door | repair | 1 | 62.00
+    3 | fender LT | refit | 0.5 | 31.00
+    4 | RTV sealant | supply | 0 | 8.25
+    5 | bolt | supply | 0 | 1.50
+    """
+
+  expected = """
+    Estimate CLM-9
+
+    From the original to supplement 1
+
+    Change   Panel        Operation  Hours    Price
+    added    bolt         supply      0.00    +1.50
+    added    fender lt    refit      +0.50   +31.00
+    removed  left door    repair     -1.00   -62.00
+    removed  left fender  repair     -2.00  -124.00
+    added    l fender     repair     +2.00  +124.00
+    added    right door   repair     +1.00   +62.00
+    added    rtv sealant  supply      0.00    +8.25
+
+                           Hours   Price
+    Total of the original   3.00  186.00
+    Net change             +0.50  +40.75
+    Total of supplement 1   3.50  226.75
+
+    """
+
+  scenarios.run(main, autostart: false, () => {
+    expect run_on([("a", earlier), ("b", later)]) == CommandResult { stdout: expected }
+  })
+}
