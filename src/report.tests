@@ -49,6 +49,51 @@ test "a panel's work comes ahead of its deductions, and those ahead of a longer 
     """)
 }
 
+test "a name that only starts like a side keeps its place among the changes" {
+  names = ["rtv sealant", "roof", "rheostat", "RT door", "L trim", "lower grille", "LT door", "rib"]
+  lines: List<Text> = names.map(name => "1 | {name} | supply | 0 | 1")
+  later = revision(1, lines)
+  expected = """
+    added   left door     supply      0.00  +1.00
+    added   lower grille  supply      0.00  +1.00
+    added   l trim        supply      0.00  +1.00
+    added   rheostat      supply      0.00  +1.00
+    added   rib           supply      0.00  +1.00
+    added   right door    supply      0.00  +1.00
+    added   roof          supply      0.00  +1.00
+    added   rtv sealant   supply      0.00  +1.00
+    """
+
+  expect render([revision(0, []), later]).contains(expected)
+  expect render([later, revision(2, [])])
+    .contains(expected.replace("added ", "removed").replace("+", "-"))
+}
+
+test "it also keeps its place in a pair, in the notes and in the list" {
+  pairs = ["RTV seam + trunk", "RTV seam + roof", "roof + RT door"]
+  lines: List<Text> = pairs.map(pair => "overlap {pair} | 0.4")
+  later = revision(1, lines)
+  text = render([revision(0, []), later])
+  expect text.contains("""
+    The overlap right door + roof is now declared, at 0.40 hours.
+    The overlap roof + rtv seam is now declared, at 0.40 hours.
+    The overlap rtv seam + trunk is now declared, at 0.40 hours.
+    """)
+
+  expect text.ends_with("""
+      right door + roof, 0.40 hours: no paint line for right door or roof.
+      roof + rtv seam, 0.40 hours: no paint line for roof or rtv seam.
+      rtv seam + trunk, 0.40 hours: no paint line for rtv seam or trunk.
+
+    """)
+
+  expect render([later, revision(2, [])]).contains("""
+    The overlap right door + roof is no longer declared.
+    The overlap roof + rtv seam is no longer declared.
+    The overlap rtv seam + trunk is no longer declared.
+    """)
+}
+
 test "three revisions make two comparisons and an overall change" {
   expect render([revision(1, []), revision(2, [hood]), revision(4, [hood])]) == """
     Estimate A
