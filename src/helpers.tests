@@ -17,10 +17,12 @@ pub table Neighbors | first: Part | second: Part {
 
 // One of the ways to write a panel's name.
 pub fn Part.typed(self, edit rng: random.Rng) -> Text {
-  match rng.below(4) {
+  match rng.below(6) {
     0 => @spelling
     1 => @spelling.upper_ascii().replace(" ", "-")
     2 => @spelling.replace(" ", "")
+    3 => @spelling.replace("left ", "LT ")
+    4 => @spelling.replace("left ", "lh-")
     else => " {@spelling.replace(" ", " \t")}"
   }
 }
