@@ -31,6 +31,7 @@ pub fn Name.read(typed: Str) -> Name? {
 // whether or not it's a word of its own, and even if an accent has been joined to its last letter.
 fn panel_of(spelling: Str) -> Panel {
   closed = unspaced(spelling)
+  if not closed.starts_with("l") and not closed.starts_with("r") { return Panel(closed) }
   if closed.is_ascii() { return Panel(with_side_in_full(closed)) }
   Panel(unicode.name_key(with_side_in_full(unicode.nfd(closed))))
 }
