@@ -29,6 +29,13 @@ test "$(grep -c '^No lines changed' out)" = 1
 test "$(grep -c '^changed .* +0\.01 ' out)" = 50000
 grep -qxF 'Overall, from the original to supplement 2: 0.00 hours, +500.00' out
 
+# The same with a side to each panel, which is shortened in the later file.
+sed 's/panel/left panel/g' s0 > full
+sed -e 's/panel/LT panel/' -e 's/+ panel/+ LH panel/' s2 > shortened
+timeout 20 "$PROGRAM" full shortened > out
+test "$(grep -c '^changed  left panel .* +0\.01 ' out)" = 25000
+test "$(grep -c -e '^added' -e '^removed' -e '^The overlap' out)" = 0
+
 grep -v deduct s2 > undeducted
 code=0
 "$PROGRAM" s0 undeducted > out 2> err || code=$?
