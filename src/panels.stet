@@ -37,9 +37,25 @@ fn panel_of(spelling: Str) -> Panel {
 }
 
 fn with_side_in_full(take name: Text) -> Text {
+  spec short = old name
+  claim if short.starts_with("lt") or short.starts_with("lh") {
+    result.bytes == "left".bytes + short.bytes[2..]
+  } else if short.starts_with("rt") or short.starts_with("rh") {
+    result.bytes == "right".bytes + short.bytes[2..]
+  } else {
+    result == short
+  }
+
   if (name.strip_prefix("lt") else name.strip_prefix("lh")) is some(rest) { return "left" + rest }
   if (name.strip_prefix("rt") else name.strip_prefix("rh")) is some(rest) { return "right" + rest }
   name
+}
+
+// The harm: a left panel is taken for a right one.
+pub proof fn sides_stay_apart(a: Text, b: Text) {
+  claim if a.starts_with("l") and b.starts_with("r") {
+    with_side_in_full(a) != with_side_in_full(b)
+  }
 }
 
 // Any other panel has just one name, apart from its spacing. This doesn't look at the side's last
