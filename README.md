@@ -75,6 +75,10 @@ it's a comment or blank.
 - Case and spacing don't matter in a panel's name, so `Left-Fender` and `leftfender` are both
   `left fender`. Nor does the style of a dash, a quotation mark or a fraction, so `driver’s ¼ panel`
   is `driver's 1/4 panel`.
+- As the first word of a name, `LT` and `LH` mean `left`, and `RT` and `RH` mean `right`. Reports
+  and messages spell the word out, so `RT Door` is shown and ordered as `right door`, but cited
+  lines are quoted as written. Since spacing doesn't matter, `LTfender` is `left fender` too, though
+  only a whole word is spelled out: `RTV sealant` is shown as `rtv sealant`.
 
 **The overlap rules.** When both panels of a declared overlap are painted, each has one paint line,
 and there's exactly one deduction. It has the declared hours, and takes something off the price,
@@ -114,7 +118,8 @@ Parts                          1,163.75
 
 ## Overlaps that weren't deducted
 
-**A misspelled name can't be detected.** To the program, `hoood` and `LT fender` are just other
+**A misspelled name can't be detected.** The program knows `LT`, `LH`, `RT` and `RH` at the start of
+a name, and no other abbreviations. To it, `hoood`, `L fender` and `fender LT` are just other
 panels, so no deduction is due and the revision is accepted. The place to look for one is the list
 that ends the report:
 
@@ -158,11 +163,14 @@ The proofs cover every input, for runs that don't run out of memory or stop on a
 - A file whose lines are all understood is malformed if, and only if, it doesn't have exactly one
   name and one number, gives an overlap different hours, has amounts too large to add up, gives a
   rate twice or without the other, or has rates and more than 1,000,000 hours.
+- The step that spells out a side turns a leading `lt` or `lh` into `left`, and `rt` or `rh` into
+  `right`, and changes nothing else. It never makes a left name the same as a right one.
 
 The rest of reading one line is only tested: which lines are understood, how one is split into
 columns and words, what an `estimate` or `supplement` line says, and which names are the same panel.
 So it's only tested that case, spacing and the style of punctuation don't matter in a panel's name,
-and that a missing rate is named.
+and that a missing rate is named. Of whole names and files, it's only tested that shortening a side
+changes no verdict and shows as no change, and that a left panel is never taken for a right one.
 
 **The overlap rules**
 
@@ -208,11 +216,11 @@ and that the report on files without rates is as it was.
 - If the last revision paints both panels of an overlap that any of the revisions declares, it's
   deducted or listed with a warning. Nothing else is listed.
 - Each row has the hours of the latest declaration, and either just the panels that have no paint
-  line or the latest revision to declare it. The rows are in order of their pairs.
+  line or the latest revision to declare it. The rows are sorted by their pairs.
 - Only a `paint` line counts as painting, so blending doesn't.
 
-That's proved of the rows, and not of their text. That they're all printed, their words and the
-spelling of their panels are only tested.
+That's proved of the rows, and not of their text. That they're all printed, their words, the
+spelling of their panels and which of two pairs comes first are only tested.
 
 **The whole run**
 
@@ -232,9 +240,10 @@ the exit code for wrong arguments are only tested.
 revisions whose deductions are added, removed, repriced and turned around, and add up the printed
 rows. The histories have every operation, and overlaps that are dropped or aren't due. The tests
 compare the messages and cited lines with another model's, for up to four files with three overlaps
-each. Both models are run with and without rates. The tests try every dash, quotation mark and
-invisible character in a panel's name, misspell each letter of an overlap's names, and run the built
-program on estimates of up to 150,000 lines, including lopsided ones.
+each. Both models are run with and without rates, and with sides shortened at random. The tests try
+every dash, quotation mark and invisible character in a panel's name, misspell each letter of an
+overlap's names, and run the built program on estimates of up to 150,000 lines, including lopsided
+ones.
 
 **Checked at run time.** Arithmetic is checked for overflow. That the limits on amounts, hours and
 rates rule one out is only tested, on the largest amounts.
