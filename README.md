@@ -144,7 +144,16 @@ declared.
 
 ## What's proved, and what's tested
 
-The proofs cover every input, for runs that don't run out of memory or stop on an overflow.
+The proofs cover every input, for runs that don't run out of memory or stop on an overflow. Two gaps
+apply to all the rules below:
+
+- **Which names are the same panel is only tested.** That includes ignoring case, spacing and the
+  style of punctuation, and reading `LT`, `LH`, `RT` and `RH`. It has a known bug: `L hub` and
+  `L tub` are taken for one panel, and so are `R trim` and `right rim`. That can hide a change or
+  reject a sound revision, as [REVIEWS.md](REVIEWS.md) shows.
+- **What's printed is only tested.** The proofs are about the verdicts, changes, amounts and cited
+  lines that the program works out. They don't cover turning those into tables and messages, or the
+  order of the rows.
 
 **Reading a file**
 
@@ -160,31 +169,36 @@ The proofs cover every input, for runs that don't run out of memory or stop on a
   9999.99, and no other line gives any.
 - The estimate has just the overlaps, the rates, the name and the supplement number that its lines
   give.
-- A file whose lines are all understood is malformed if, and only if, it doesn't have exactly one
-  name and one number, gives an overlap different hours, has amounts too large to add up, gives a
-  rate twice or without the other, or has rates and more than 1,000,000 hours.
-- The step that spells out a side turns a leading `lt` or `lh` into `left`, and `rt` or `rh` into
-  `right`, and changes nothing else. It never makes a left name the same as a right one.
+- If all its lines are understood, a file is malformed for just these reasons:
+  - it doesn't have exactly one name and one supplement number.
+  - it gives one overlap different hours.
+  - its amounts are too large to add up.
+  - it gives a rate twice, or without the other.
+  - it has rates and more than 1,000,000 hours.
 
-The rest of reading one line is only tested: which lines are understood, how one is split into
-columns and words, what an `estimate` or `supplement` line says, and which names are the same panel.
-So it's only tested that case, spacing and the style of punctuation don't matter in a panel's name,
-and that a missing rate is named. Of whole names and files, it's only tested that shortening a side
-changes no verdict and shows as no change, and that a left panel is never taken for a right one.
+The rest of reading a line is only tested: which lines are understood, how one is split into columns
+and words, and what an `estimate` or `supplement` line says. So is naming a missing rate.
+
+Shortening a side should change no verdict and show as no change, and a left panel should never be
+taken for a right one. Of those rules, just one step is proved: it turns the first two letters `lt`
+or `lh` into `left`, and `rt` or `rh` into `right`, and keeps left and right apart. Which names go
+through that step is only tested.
 
 **The overlap rules**
 
-- A revision is accepted if it follows the overlap rules, and only then. So in an accepted one, a
-  declared overlap whose panels are both painted is deducted exactly once.
+- A revision is accepted if it follows the overlap rules, and only then. So if it declares an
+  overlap and paints both panels, it deducts that overlap exactly once. Only its own declarations
+  count, so a supplement that drops or shrinks an overlap can still be accepted.
 - In an accepted revision with rates, each deduction takes off at least its labor, or the cheaper
   paint line's price if that's less. The amount that's worked out for a message is the least that
   would do.
 - Two panels make the same pair whichever way around they're given.
-- Each overlap at fault gets one message, which cites just a declaration of it, the paint lines of
-  its two panels and its deductions, and any paint rate if the deduction's price is the only fault.
-  A deduction that isn't declared gets one that cites just itself.
+- Each overlap at fault gets one message. It cites just a declaration of the overlap, the two
+  panels' paint lines and the deductions. If the deduction's price is the only fault, it also cites
+  the paint rate, in a file that has one.
+- A deduction whose overlap isn't declared gets one message, which cites just that line.
 
-Which fault a message names, and how it and its cited lines are printed, are only tested.
+Which fault a message names is only tested.
 
 **The changes**
 
@@ -193,9 +207,8 @@ Which fault a message names, and how it and its cited lines are printed, are onl
 - The changes' effects add up to the difference in totals, to the cent and to the hundredth of an
   hour.
 
-That's proved of the list of changes, and not of the printed table. The table, its order, showing a
-removal and an addition as one change, the notes on declarations, the printed totals and the overall
-difference are only tested.
+Showing a removal and an addition as one change, the notes on overlaps and the overall difference
+are only tested.
 
 **Labor and parts**
 
@@ -205,22 +218,19 @@ difference are only tested.
 - The breakdown's body and paint labor are the sums over their lines. With its parts, they add up to
   the revision's total, in hours and price.
 
-That's proved of the amounts, and not of the printed tables. That the report works them out with the
-right revisions' rates and puts them in the right columns is only tested. So are the notes on rates,
-and that the report on files without rates is as it was.
+It's only tested that the report uses the right revisions' rates, notes the rates that changed, and
+leaves all this out for files without rates.
 
 **The overlaps that weren't deducted**
 
 - Each overlap that the last revision declares is either deducted exactly once or listed once, and
   never both.
 - If the last revision paints both panels of an overlap that any of the revisions declares, it's
-  deducted or listed with a warning. Nothing else is listed.
-- Each row has the hours of the latest declaration, and either just the panels that have no paint
-  line or the latest revision to declare it. The rows are sorted by their pairs.
+  deducted or listed with a warning.
+- Nothing but those two kinds of overlap is listed.
+- Each row has the hours of the overlap's latest declaration. It names just the panels that have no
+  paint line or, for a dropped overlap, the last revision to declare it.
 - Only a `paint` line counts as painting, so blending doesn't.
-
-That's proved of the rows, and not of their text. That they're all printed, their words, the
-spelling of their panels and which of two pairs comes first are only tested.
 
 **The whole run**
 
