@@ -995,3 +995,78 @@ test "no other abbreviation is read, and a left panel isn't a right one" with sc
     expect run_on([("a", earlier), ("b", later)]) == CommandResult { stdout: expected }
   })
 }
+
+test "R trim isn't the right rim, and LTfender isn't the left fender" with scenarios {
+  s0 = """
+    estimate CLM-31
+    supplement 0
+    overlap right door + R trim | 0.2
+    overlap hood + left fender | 0.4
+    overlap RTV sealant + roof | 0.1
+    1 | RT door | paint | 2 | 124.00
+    2 | right rim | paint | 1 | 62.00
+    3 | hood | paint | 2.8 | 173.60
+    4 | LTfender | paint | 2.2 | 136.40
+    """
+
+  expected = """
+    Estimate CLM-31
+
+    Accepted the original: 8.00 hours, 496.00
+
+    Overlaps not deducted in the original:
+      hood + left fender, 0.40 hours: no paint line for left fender.
+      right door + r trim, 0.20 hours: no paint line for r trim.
+      roof + rtv sealant, 0.10 hours: no paint line for roof or rtv sealant.
+
+    """
+
+  scenarios.run(main, autostart: false, () => {
+    expect run_on([("s0", s0)]) == CommandResult { stdout: expected }
+  })
+}
+
+test "parts whose names only start like a shortened side are told apart" with scenarios {
+  s0 = """
+    estimate CLM-31
+    supplement 0
+    1 | L hub | replace | 1 | 200.00
+    2 | LHD mirror | replace | 1 | 200.00
+    3 | LTD mirror | replace | 1 | 300.00
+    4 | R track | replace | 1 | 150.00
+    5 | LT-door | repair | 2 | 124.00
+    """
+
+  s1 = """
+    estimate CLM-31
+    supplement 1
+    1 | L tub | replace | 1 | 200.00
+    2 | LHD mirror | replace | 1 | 200.00
+    3 | LTD mirror | replace | 1 | 350.00
+    4 | right rack | replace | 1 | 150.00
+    5 | leftdoor | repair | 2 | 124.00
+    """
+
+  expected = """
+    Estimate CLM-31
+
+    From the original to supplement 1
+
+    Change   Panel       Operation  Hours    Price
+    removed  l hub       replace    -1.00  -200.00
+    changed  ltd mirror  replace     0.00   +50.00  was 1.00 hours, 300.00; now 1.00 hours, 350.00
+    added    l tub       replace    +1.00  +200.00
+    added    right rack  replace    +1.00  +150.00
+    removed  r track     replace    -1.00  -150.00
+
+                           Hours     Price
+    Total of the original   6.00    974.00
+    Net change              0.00    +50.00
+    Total of supplement 1   6.00  1,024.00
+
+    """
+
+  scenarios.run(main, autostart: false, () => {
+    expect run_on([("s0", s0), ("s1", s1)]) == CommandResult { stdout: expected }
+  })
+}
