@@ -13,6 +13,9 @@ pub data Name { panel: Panel, spelling: Text }
 // underscore as a space. A first word of LT, LH, RT or RH is spelled out. Returns none if nothing
 // is left, or if the name has the + that joins a pair.
 pub fn Name.read(typed: Str) -> Name? {
+  // The harm: two names that would be shown with different letters are taken for one panel.
+  claim if result is some(name) { Text(name.panel) == unspaced(name.spelling) }
+
   // NFKC would turn an acute accent that stands for an apostrophe into a mark on its neighbor.
   var visible = ""
   for c in unicode.nfkc(typed.replace("\u{b4}", "'")).chars {

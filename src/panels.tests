@@ -156,3 +156,25 @@ test "letters, digits and the other signs on a keyboard all tell panels apart" {
 
   expect characters(["Lu", "Ll", "Nd"]).filter(c => reads_as("{c}", "")) == []
 }
+
+// A name's words as README.md gives them, for the pieces that the test below uses.
+fn plain_words(typed: Str) -> List<Text> {
+  spaced = typed.lower_ascii().replace("\u{200b}", "").replace("-", " ").replace("_", " ")
+  var words = spaced.words().map(word => Text(word))
+  if words is ["lt" | "lh", ..] { words[0] = "left" }
+  if words is ["rt" | "rh", ..] { words[0] = "right" }
+  words
+}
+
+test "two names are one panel just when their words, run together, are the same" {
+  pieces = ["L", "r", "T", "h", "d", ".", "left", "right", " ", "-", "_", "\u{200b}"]
+  var names: List<Text> = [""]
+  for _ in 0..4 {
+    names = names.flat_map(start => pieces.map(piece => "{start}{piece}"))
+    for typed in names {
+      words = plain_words(typed)
+      expected = Name { panel: Panel(words.join("")), spelling: words.join(" ") }
+      expect Name.read(typed) == if words.is_empty() { none } else { some(expected) }
+    }
+  }
+}
