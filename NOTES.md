@@ -2,17 +2,18 @@
 
 ## Open questions about the spec
 
-- Should `LTfender`, with no space, be `left fender`? The ticket on LT and RT speaks only of a first
-  word, but rule 2 makes `LTfender` the same as `LT fender`, and otherwise leaving out a space would
-  get shared paint work paid twice. So it is. The cost is that `L trim`, which is `LT rim` spaced
-  another way, is the same panel as `left rim`, and `R trim` as `right rim`.
+- Is a styled letter or digit, such as a full-width `Ｌ` or the `²` of `m²`, the same as the plain
+  one? Rule 15 names only the style of accents and punctuation. They've always been read as the
+  plain ones, and still are, or restyling a letter would get shared paint work paid twice. The cost
+  is that `m²` and `m2` are one panel.
 
 ## Rules that must always hold
 
 1. I never pay twice for shared paint work: when both panels of a declared overlap are painted, its
    hours are deducted exactly once, or the revision is rejected.
 2. It makes no difference which way around a pair of panels is named, how a name is spaced, or
-   whether a word processor has restyled its punctuation.
+   whether a word processor has restyled its punctuation. The one exception is that `LT`, `LH`, `RT`
+   and `RH` are sides only as a whole first word.
 3. A revision that follows the overlap rules is never rejected for them, and a rejection shows me
    the lines at fault.
 4. Lines that were only reordered or renumbered never show as changes, and every other difference
@@ -34,6 +35,8 @@
 13. Changing a name's first word from `left` to `LT` or `LH`, or from `right` to `RT` or `RH`, never
     changes whether a revision is accepted, and never shows as a change.
 14. A left panel is never taken for a right one.
+15. Two names are one panel only if they differ in nothing but case, spacing, invisible characters,
+    the style of accents and punctuation, or a side shortened as a whole first word.
 
 ## Other rules
 
@@ -51,7 +54,7 @@
   Elsewhere a panel may have several.
 - A deduction that isn't due is rejected, whether its overlap isn't declared or a panel isn't
   painted.
-- Spacing never tells two names apart, even between digits. So going from `clip 1-2` to `clip 12` at
+- Spacing doesn't tell two names apart even between digits. So going from `clip 1-2` to `clip 12` at
   the same hours and price isn't a change.
 - A rejection cites every line at fault, however long that makes it. Each overlap's message has
   every paint line of its panels.
@@ -76,8 +79,8 @@
 - A panel is shown in lower case, with straight quotation marks. If a file spaces its name in
   several ways, the one with the most words is shown. A removed line is spelled as in the earlier
   revision, and others as in the later.
-- A side is spelled out only where LT, LH, RT or RH is the whole first word. So `LTfender` is shown
-  and ordered as `ltfender`, unless its file also names that panel in a way that's spelled out.
+- An invisible character doesn't end a word, so `LT` and `fender` with only a zero-width space
+  between them are `ltfender`.
 - Overlaps that are newly declared, altered or dropped are noted below the changes. They have no
   effect on totals. The note on a dropped one warns if that revision paints both panels.
 - Each changed rate gets a note, body first, just ahead of the notes on overlaps.

@@ -77,8 +77,9 @@ it's a comment or blank.
   is `driver's 1/4 panel`.
 - As the first word of a name, `LT` and `LH` mean `left`, and `RT` and `RH` mean `right`. Reports
   and messages spell the word out, so `RT Door` is shown and ordered as `right door`, but cited
-  lines are quoted as written. Since spacing doesn't matter, `LTfender` is `left fender` too, though
-  only a whole word is spelled out: `RTV sealant` is shown as `rtv sealant`.
+  lines are quoted as written. It has to be the whole word, which a space, a dash or an underscore
+  ends, and this is the one place where spacing matters. So `LT-fender` is `leftfender`, but
+  `LTfender`, `LTD mirror` and `L trim` have no side.
 
 **The overlap rules.** When both panels of a declared overlap are painted, each has one paint line,
 and there's exactly one deduction. It has the declared hours, and takes something off the price,
@@ -118,10 +119,10 @@ Parts                          1,163.75
 
 ## Overlaps that weren't deducted
 
-**A misspelled name can't be detected.** The program knows `LT`, `LH`, `RT` and `RH` at the start of
-a name, and no other abbreviations. To it, `hoood`, `L fender` and `fender LT` are just other
-panels, so no deduction is due and the revision is accepted. The place to look for one is the list
-that ends the report:
+**A misspelled name can't be detected.** The program knows `LT`, `LH`, `RT` and `RH` as the whole
+first word of a name, and no other abbreviations. To it, `hoood`, `LTfender`, `L fender` and
+`fender LT` are just other panels, so no deduction is due and the revision is accepted. The place to
+look for one is the list that ends the report:
 
 ```
 Overlaps not deducted in supplement 2:
@@ -148,9 +149,7 @@ The proofs cover every input, for runs that don't run out of memory or stop on a
 apply to all the rules below:
 
 - **Which names are the same panel is only tested.** That includes ignoring case, spacing and the
-  style of punctuation, and reading `LT`, `LH`, `RT` and `RH`. It has a known bug: `L hub` and
-  `L tub` are taken for one panel, and so are `R trim` and `right rim`. That can hide a change or
-  reject a sound revision, as [REVIEWS.md](REVIEWS.md) shows.
+  style of punctuation, and reading `LT`, `LH`, `RT` and `RH`.
 - **What's printed is only tested.** The proofs are about the verdicts, changes, amounts and cited
   lines that the program works out. They don't cover turning those into tables and messages, or the
   order of the rows.
@@ -179,10 +178,11 @@ apply to all the rules below:
 The rest of reading a line is only tested: which lines are understood, how one is split into columns
 and words, and what an `estimate` or `supplement` line says. So is naming a missing rate.
 
-Shortening a side should change no verdict and show as no change, and a left panel should never be
-taken for a right one. Of those rules, just one step is proved: it turns the first two letters `lt`
-or `lh` into `left`, and `rt` or `rh` into `right`, and keeps left and right apart. Which names go
-through that step is only tested.
+Shortening a side should change no verdict and show as no change, and different parts should never
+be taken for one. Of those rules, just the last steps of reading a name are proved. A whole first
+word of `lt` or `lh` becomes `left`, `rt` or `rh` becomes `right`, any other name is left alone, and
+left and right stay apart. The panel is then worked out from that name alone, as it's shown. Tidying
+the name beforehand, and taking out its spaces afterward, are only tested.
 
 **The overlap rules**
 

@@ -758,13 +758,28 @@ test "painting LT fender makes the left fender's deduction due" with scenarios {
   })
 }
 
-test "respacing a shortened side doesn't get out of a deduction" with scenarios {
-  declared = each("left fender", "LT fender", "LHfender")
-  painted = each("LTfender", "L H fender", "LT-Fender")
+test "respacing a side doesn't get out of a deduction" with scenarios {
+  declared = each("left fender", "LT fender", "LH_fender")
+  painted = each("leftfender", "LH fen der", "LT-Fender")
   scenarios.run(main, autostart: false, () => {
     write_revision(0, ["overlap hood + {declared} | 0.4", hood, "2 | {painted} | paint | 2 | 124"])
     expect run_command("s0") is CommandResult { exit_code: 1, stdout: "", stderr, .. }
       and stderr.contains("billed twice")
+  })
+}
+
+test "a shortened side that isn't a whole word is another panel, and is listed" with scenarios {
+  (declared, painted, unpainted) = each(
+    ("left fender", "LTfender", "left fender"),
+    ("LT fender", "L H fender", "left fender"),
+    ("LHfender", "LTfender", "lhfender"),
+    ("LHfender", "LT-Fender", "lhfender"),
+  )
+
+  scenarios.run(main, autostart: false, () => {
+    write_revision(0, ["overlap hood + {declared} | 0.4", hood, "2 | {painted} | paint | 2 | 124"])
+    expect run_command("s0") is CommandResult { exit_code: 0, stdout, stderr: "", .. }
+      and stdout.ends_with("  hood + {unpainted}, 0.40 hours: no paint line for {unpainted}.\n")
   })
 }
 

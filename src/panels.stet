@@ -25,33 +25,30 @@ pub fn Name.read(typed: Str) -> Name? {
   written = unicode.name_key(unicode.words(visible).join(" "))
   if written.is_empty() or written.has('+') { return none }
 
-  // A longer word, such as "rtv", only looks as if it starts with a side.
-  spelling = if written.cut(' ').0.size == 2 { with_side_in_full(written) } else { written }
-  Name { panel: panel_of(spelling), spelling }
+  spelling = with_side_in_full(written)
+  Name { panel: Panel(unspaced(spelling)), spelling }
 }
 
-// Spacing can't tell panels apart, and "ltfender" is "lt fender". So here a side is spelled out
-// whether or not it's a word of its own, and even if an accent has been joined to its last letter.
-fn panel_of(spelling: Str) -> Panel {
-  closed = unspaced(spelling)
-  if not closed.starts_with("l") and not closed.starts_with("r") { return Panel(closed) }
-  if closed.is_ascii() { return Panel(with_side_in_full(closed)) }
-  Panel(unicode.name_key(with_side_in_full(unicode.nfd(closed))))
+spec fn has_first_word(name: Str, word: Str) -> Bool {
+  name.starts_with(word) and (name.size == word.size or name[word.size] == ' ')
 }
 
+// Only a whole first word is a side. "ltd mirror" and "l tub" just start with the same letters.
 fn with_side_in_full(take name: Text) -> Text {
   spec short = old name
-  claim if short.starts_with("lt") or short.starts_with("lh") {
+  claim if has_first_word(short, "lt") or has_first_word(short, "lh") {
     result.bytes == "left".bytes + short.bytes[2..]
-  } else if short.starts_with("rt") or short.starts_with("rh") {
+  } else if has_first_word(short, "rt") or has_first_word(short, "rh") {
     result.bytes == "right".bytes + short.bytes[2..]
   } else {
     result == short
   }
 
-  if (name.strip_prefix("lt") else name.strip_prefix("lh")) is some(rest) { return "left" + rest }
-  if (name.strip_prefix("rt") else name.strip_prefix("rh")) is some(rest) { return "right" + rest }
-  name
+  match name.cut(' ').0 {
+    "lt" | "lh" => "left" + name[2..]
+    "rt" | "rh" => "right" + name[2..]
+    else => name
+  }
 }
 
 // The harm: a left panel is taken for a right one.
@@ -59,12 +56,6 @@ pub proof fn sides_stay_apart(a: Text, b: Text) {
   claim if a.starts_with("l") and b.starts_with("r") {
     with_side_in_full(a) != with_side_in_full(b)
   }
-}
-
-// Any other panel has just one name, apart from its spacing. This doesn't look at the side's last
-// letter, which may have an accent joined to it.
-fn may_be_shortened(panel: Panel) -> Bool {
-  Text(panel).starts_with("lef") or Text(panel).starts_with("rig")
 }
 
 fn unspaced(spelling: Str) -> Text {
@@ -122,22 +113,15 @@ pub type Spellings { by_panel: Map<Panel, Text> }
 
 pub fn Spellings.new() -> Spellings { Spellings { by_panel: Map() } }
 
-// Prefers a spelling that has its side in full, then the one that has the most words, and then the
-// first in alphabetical order, so that the order of the lines makes no difference.
+// Keeps the spelling that has the most words, and of those the first in alphabetical order, so that
+// the order of the lines makes no difference.
 pub fn Spellings.note(edit self, name: Name) {
-  is_one_word = not name.spelling.has(' ')
-  if is_one_word and not may_be_shortened(name.panel) { return }
-  shown = if is_one_word { unspaced(name.spelling) } else { name.spelling }
-  if @by_panel.get(name.panel) is some(kept) and not is_better(shown, kept, name.panel) { return }
-  @by_panel[name.panel] = shown
+  if not name.spelling.has(' ') { return }
+  if @by_panel.get(name.panel) is some(kept) and not is_better(name.spelling, kept) { return }
+  @by_panel[name.panel] = name.spelling
 }
 
-fn is_better(a: Str, b: Str, panel: Panel) -> Bool { a != b and rank(a, panel) < rank(b, panel) }
-
-fn rank(spelling: Str, panel: Panel) -> (Bool, Int, Str) {
-  is_shortened = unspaced(spelling) != Text(panel)
-  (is_shortened, -spelling.count(" "), spelling)
-}
+fn is_better(a: Str, b: Str) -> Bool { a != b and (-a.count(" "), a) < (-b.count(" "), b) }
 
 pub fn Spellings.of(self, panel: Panel) -> Text {
   if @by_panel.get(panel) is some(spelling) { spelling } else { Text(panel) }
@@ -149,9 +133,7 @@ pub fn Spellings.of_pair(self, pair: Pair) -> Text {
 }
 
 // Panels are listed by the names that are shown, ignoring spaces.
-pub fn Spellings.sort_key(self, panel: Panel) -> Text {
-  if may_be_shortened(panel) { unspaced(@of(panel)) } else { Text(panel) }
-}
+pub fn Spellings.sort_key(self, panel: Panel) -> Text { unspaced(@of(panel)) }
 
 pub fn Spellings.pair_sort_key(self, pair: Pair) -> (Text, Text) {
   (a, b) = (@sort_key(pair.first), @sort_key(pair.second))

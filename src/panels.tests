@@ -28,9 +28,22 @@ expect panel("Arri\u{e8}re") == panel("arrie \u{300}re")
 expect panel("left fender") != panel(each("right fender", "fender left", "left fender 2"))
 expect Name.read(each("", " - ", "\u{200b}", "hood + roof", "hood \u{ff0b} roof")) is none
 
-test "a space anywhere in a name leaves it the same panel" (start: Text, end: Text) {
-  for gap in [" ", "\t ", "-", "_", "\u{a0}", "\u{200b}"] {
-    expect panel("{start}{gap}{end}") == panel("{start}{end}")
+// Behind another word, a side isn't spelled out.
+fn starts_with_short_side(typed: Str) -> Bool {
+  name = Name.read("x {typed}") else return false
+  name.spelling.words().list() is [_, "lt" | "lh" | "rt" | "rh", ..]
+}
+
+test "a space anywhere leaves a name the same panel, unless it makes or breaks a shortened side" (
+  start: Text,
+  end: Text,
+) {
+  for before in [start, "L", "LT", "LT{start}", "R H{start}"] {
+    for gap in [" ", "\t ", "-", "_", "\u{a0}", "\u{200b}"] {
+      (spaced, closed) = ("{before}{gap}{end}", "{before}{end}")
+      expect (panel(spaced) == panel(closed))
+        == (starts_with_short_side(spaced) == starts_with_short_side(closed))
+    }
   }
 }
 
@@ -65,12 +78,14 @@ test "nothing else is short for a side" {
   expect panel(typed) != panel(each("left fender", "fender left", "right sealant"))
 }
 
-test "a shortened side is the same panel however it's spaced, and whatever follows it" (end: Text) {
+test "a shortened side has to be a whole word, whatever follows it" (end: Text) {
   for (short, side) in sides {
     for rest in [end, "\u{307}{end}", "\u{323}\u{307}{end}"] {
       expect Name.read("{short} {rest}") == Name.read("{side} {rest}")
-      expect panel("{short}{rest}") == panel("{side} {rest}")
-      expect panel("{short[..1]} {short[1..]}{rest}") == panel("{side} {rest}")
+      expect panel("{side}{rest}") == panel("{short} {rest}")
+      whole = panel("{short} x{rest}") else continue
+      expect panel("{short}x{rest}") != whole
+      expect panel("{short[..1]} {short[1..]} x{rest}") != whole
     }
   }
 }
@@ -97,12 +112,6 @@ test "a name that only starts like a side is shown as it's written" {
 }
 
 expect shown(["left6''"]) == "left6\""
-
-test "a panel is shown with its side in full if any line has it so, in any order" {
-  short = each("LTfrontdoor", "LTfront door", "L H front door")
-  (full, expected) = each(("LT front door", "left front door"), ("leftfrontdoor", "leftfrontdoor"))
-  expect shown([short, full]) == expected and shown([full, short]) == expected
-}
 
 // The characters that have any of these properties, by Unicode's own tables.
 fn characters(properties: [Str]) -> List<Char> {
