@@ -152,7 +152,7 @@ apply to all the rules below:
   style of punctuation, and reading `LT`, `LH`, `RT` and `RH`.
 - **What's printed is only tested.** The proofs are about the verdicts, changes, amounts and cited
   lines that the program works out. They don't cover turning those into tables and messages, or the
-  order of the rows.
+  order of the changes and the notes.
 
 **Reading a file**
 
@@ -230,6 +230,7 @@ leaves all this out for files without rates.
 - Nothing but those two kinds of overlap is listed.
 - Each row has the hours of the overlap's latest declaration. It names just the panels that have no
   paint line or, for a dropped overlap, the last revision to declare it.
+- The rows are in order of their pairs, and the panels that a row names are in the pair's order.
 - Only a `paint` line counts as painting, so blending doesn't.
 
 **The whole run**

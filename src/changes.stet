@@ -116,7 +116,7 @@ fn unmatched(entries: [Entry], others: [Entry]) -> List<Entry> {
   left
 }
 
-// Two revisions may spell a panel differently, so pairing doesn't depend on either's spelling.
+// Two revisions may spell a panel differently, so the order doesn't depend on either's spelling.
 fn subject_key(subject: Subject) -> (Text, Text) {
   place = match subject {
     :work(panel, _) => Text(panel)

@@ -37,14 +37,6 @@ pub fn Subject.action(self) -> Str {
   }
 }
 
-// A panel's own work comes ahead of the deductions that start with it.
-pub fn Subject.sort_key(self, spellings: Spellings) -> ((Text, Text), Str) {
-  match self {
-    :work(panel, _) => ((spellings.sort_key(panel), ""), @action())
-    :deduction(pair) => (spellings.pair_sort_key(pair), @action())
-  }
-}
-
 // All that a line means. It leaves out the line's number, its position and its spelling, so nothing
 // that compares entries can depend on those.
 pub data Entry { subject: Subject, amount: Amount }

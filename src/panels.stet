@@ -2,8 +2,8 @@
 // rule can't be dodged by writing it another way.
 import unicode
 
-// A panel's name with its spaces left out and its side in full. It's for comparing, and `Spellings`
-// has the one to show.
+// A panel's name with its spaces left out and its side in full. It's for comparing and ordering,
+// and `Spellings` has the one to show.
 pub type Panel = distinct Text
 
 // A panel as one line names it. The spelling is in lower case, with one space between its words.
@@ -127,23 +127,4 @@ pub fn Spellings.of(self, panel: Panel) -> Text {
   if @by_panel.get(panel) is some(spelling) { spelling } else { Text(panel) }
 }
 
-pub fn Spellings.of_pair(self, pair: Pair) -> Text {
-  (first, second) = @in_order(pair)
-  "{@of(first)} + {@of(second)}"
-}
-
-// Panels are listed by the names that are shown, ignoring spaces.
-pub fn Spellings.sort_key(self, panel: Panel) -> Text { unspaced(@of(panel)) }
-
-pub fn Spellings.pair_sort_key(self, pair: Pair) -> (Text, Text) {
-  (a, b) = (@sort_key(pair.first), @sort_key(pair.second))
-  if b < a { (b, a) } else { (a, b) }
-}
-
-// The pair's two panels, in the order that they're shown.
-pub fn Spellings.in_order(self, pair: Pair) -> (Panel, Panel) {
-  claim result == (pair.first, pair.second) or result == (pair.second, pair.first)
-
-  (a, b) = (pair.first, pair.second)
-  if @sort_key(b) < @sort_key(a) { (b, a) } else { (a, b) }
-}
+pub fn Spellings.of_pair(self, pair: Pair) -> Text { "{@of(pair.first)} + {@of(pair.second)}" }

@@ -5,7 +5,7 @@ import ./changes { Change }
 import ./estimates { Amount, Estimate, Rate, Trade }
 import ./labor
 import ./overlaps { Accepted }
-import ./panels { Spellings }
+import ./panels { Pair, Spellings }
 import ./undeducted
 
 // Compares each revision with the one before it, breaks down the last one if it has rates, and then
@@ -54,8 +54,7 @@ fn sections_of(revisions: [Accepted]) -> List<Text> {
 }
 
 fn comparison(before: Estimate, after: Estimate) -> Text {
-  var listed = changes.between(before, after)
-  listed.sort_by(change => row_sort_key(change, before.spellings, after.spellings))
+  listed = changes.between(before, after)
   rates = compared_rates(before, after)
   body = if listed.is_empty() {
     "No lines changed.\n"
@@ -82,14 +81,6 @@ fn comparison(before: Estimate, after: Estimate) -> Text {
     .join("\n")
 }
 
-// A row is ordered by its panels as it spells them, and then by its operation.
-fn row_sort_key(change: Change, earlier: Spellings, later: Spellings) -> ((Text, Text), Str) {
-  match change {
-    :removed(entry) => entry.subject.sort_key(earlier)
-    :added(entry) | :changed(_, entry) => entry.subject.sort_key(later)
-  }
-}
-
 fn compared_rates(before: Estimate, after: Estimate) -> Compared? {
   match (before.rates, after.rates) {
     (some(earlier), some(later)) => Compared { earlier, later }
@@ -113,7 +104,7 @@ fn rate_notes(rates: Compared?) -> List<Text> {
 // A declaration costs nothing by itself, but dropping or shrinking one is a way to bill more.
 fn overlap_notes(before: Estimate, after: Estimate) -> List<Text> {
   painted = overlaps.painted_panels(after)
-  var notes = List<((Text, Text), Text)>()
+  var notes = List<(Pair, Text)>()
   for pair, overlap in after.overlaps {
     earlier = before.overlaps.get(pair)?.hours
     if earlier == overlap.hours { continue }
@@ -123,15 +114,14 @@ fn overlap_notes(before: Estimate, after: Estimate) -> List<Text> {
       some(was) => "is now {hours} hours, and was {plain(was)}"
     }
 
-    notes.push((after.spellings.pair_sort_key(pair), "{after.spellings.of_pair(pair)} {news}"))
+    notes.push((pair, "{after.spellings.of_pair(pair)} {news}"))
   }
 
   for pair, _ in before.overlaps {
     if after.overlaps.has(pair) { continue }
     is_painted = painted.has(pair.first) and painted.has(pair.second)
     warning = if is_painted { ", THOUGH BOTH PANELS ARE PAINTED" } else { "" }
-    note = "{before.spellings.of_pair(pair)} is no longer declared{warning}"
-    notes.push((before.spellings.pair_sort_key(pair), note))
+    notes.push((pair, "{before.spellings.of_pair(pair)} is no longer declared{warning}"))
   }
 
   notes.sorted().map(((_, note)) => "The overlap {note}.")

@@ -278,3 +278,62 @@ test "with rates, the largest swings in labor and parts are printed to the cent"
 
   expect render([credited]).ends_with(" -10,000,009,999,990,000.00\n")
 }
+
+// Some of these only start like a side, and would move if they were read as one. Others would move
+// if their spaces counted, or if their sides weren't spelled out.
+table Awkward | typed: Str    | shown: Str {
+  left_door   | "LH door"     | "left door"
+  lens        | "lens"        | "lens"
+  lhd_mirror  | "LHD mirror"  | "lhd mirror"
+  lower_trim  | "lower trim"  | "lower trim"
+  l_trim      | "L trim"      | "l trim"
+  rheostat    | "rheostat"    | "rheostat"
+  rib         | "rib"         | "rib"
+  right_door  | "RT door"     | "right door"
+  roof        | "roof"        | "roof"
+  r_trim      | "R trim"      | "r trim"
+  rtv_sealant | "RTV sealant" | "rtv sealant"
+}
+
+// The pair that each of the rows that start with `lead` is about.
+fn pairs_in(text: Str, lead: Str, end: Str) -> List<Text> {
+  text.lines().filter_map(row => Text((try row.strip_prefix(lead)).cut_text(end).0))
+}
+
+// The table above is in alphabetical order, ignoring spaces, so a name's position is its place.
+fn check_order(pairs: [(Awkward, Awkward)]) {
+  var overlap_lines = List<Text>(), places = Set<(Int, Int)>()
+  for (a, b) in pairs {
+    if a == b or places.has((min(Int(a), Int(b)), max(Int(a), Int(b)))) { continue }
+    places.add((min(Int(a), Int(b)), max(Int(a), Int(b))))
+    overlap_lines.push("overlap {a.typed} + {b.typed} | 0.4")
+  }
+
+  expected: List<Text> =
+    places.keys().sorted().map(((a, b)) => "{Awkward.all[a].shown} + {Awkward.all[b].shown}")
+  paint: List<Text> = Awkward.all.map(name => "1 | {name.typed} | paint | 1 | 1")
+  (bare, declared) = (revision(0, []), revision(1, overlap_lines))
+  for text in [render([bare, declared]), render([declared, revision(2, paint)])] {
+    expect pairs_in(text, "The overlap ", " is ") == expected
+    expect pairs_in(text.cut_text("not deducted").1 else "", "  ", ",") == expected
+  }
+
+  expect render([declared]).lines().filter_map(row => Text(try row.cut_text("paint line for ").1))
+    == expected.map(pair => "{pair.replace("+", "or")}.")
+
+  // New, dropped and altered overlaps are noted in one order, and not kind by kind.
+  (a, b) = (overlap_lines.size / 3, overlap_lines.size * 2 / 3)
+  shrunk: List<Text> = overlap_lines[a..].map(line => line.replace("0.4", "0.3"))
+  later = revision(2, shrunk)
+  expect pairs_in(render([revision(1, overlap_lines[..b]), later]), "The overlap ", " is ")
+    == expected
+}
+
+test "the notes and the list are in order of the names shown" (pairs: List<(Awkward, Awkward)>) {
+  check_order(pairs)
+}
+
+test "they're in order when every name overlaps every other" {
+  pairs = Awkward.all.flat_map(a => Awkward.all.map(b => (a, b)))
+  check_order(pairs.reversed())
+}

@@ -35,10 +35,9 @@ spec fn is_accurate(row: Row, revisions: [Accepted]) -> Bool {
   require revisions.size > 0
 
   paid = revisions[revisions.size - 1].estimate
-  (first, second) = paid.spellings.in_order(row.pair)
   match row.reason {
     :not_due(unpainted) => paid.overlaps.get(row.pair)?.hours == row.hours
-      and unpainted == [first, second].filter(panel => not paints(paid, panel))
+      and unpainted == [row.pair.first, row.pair.second].filter(panel => not paints(paid, panel))
     :dropped(at) => at < revisions.size - 1
       and is_latest_to_declare(revisions, at, row.pair)
       and revisions[at].estimate.overlaps[row.pair].hours == row.hours
@@ -53,19 +52,14 @@ pub fn rows(revisions: [Accepted]) -> List<Row> {
   }
 
   claim every row in result { is_accurate(row, revisions) }
-  spec shown = revisions[revisions.size - 1].estimate.spellings
-  claim every at in 1..result.size {
-    shown.pair_sort_key(result[at - 1].pair) <= shown.pair_sort_key(result[at].pair)
-  }
+  claim every at in 1..result.size { result[at - 1].pair <= result[at].pair }
 
   last = revisions.size - 1
-  spellings = revisions[last].estimate.spellings
   painted = overlaps.painted_panels(revisions[last].estimate)
   var found = List<Row>()
   for pair, at in latest_declarations(revisions) {
     hours = revisions[at].estimate.overlaps[pair].hours
-    (first, second) = spellings.in_order(pair)
-    unpainted = [first, second].filter(panel => not painted.has(panel))
+    unpainted = [pair.first, pair.second].filter(panel => not painted.has(panel))
     if at == last and not unpainted.is_empty() {
       found.push(Row { pair, hours, reason: :not_due(unpainted) })
     } else if at < last and unpainted.is_empty() {
@@ -73,7 +67,7 @@ pub fn rows(revisions: [Accepted]) -> List<Row> {
     }
   }
 
-  found.sort_by(row => spellings.pair_sort_key(row.pair))
+  found.sort_by(row => row.pair)
   found
 }
 
