@@ -1085,3 +1085,28 @@ test "parts whose names only start like a shortened side are told apart" with sc
     expect run_on([("s0", s0), ("s1", s1)]) == CommandResult { stdout: expected }
   })
 }
+
+test "a line that's numbered #2 is refused, and not skipped" with scenarios {
+  s0 = """
+    estimate CLM-31
+    supplement 0
+    1 | hood | paint | 2.8 | 173.60
+    """
+
+  s1 = """
+    estimate CLM-31
+    supplement 1
+    1 | hood | paint | 2.8 | 173.60
+    #2 | hazardous waste | sublet | 0 | 45.00
+    """
+
+  expected = """
+    s1: the line could be a numbered line or a comment: remove the #, or put a space after it for a comment
+      s1:4: #2 | hazardous waste | sublet | 0 | 45.00
+
+    """
+
+  scenarios.run(main, autostart: false, () => {
+    expect run_on([("s0", s0), ("s1", s1)]) == CommandResult { exit_code: 2, stderr: expected }
+  })
+}
