@@ -64,17 +64,27 @@ spec fn has_subject_of(entry: Entry, text: Str) -> Bool {
   }
 }
 
+// It starts with #, and can't be a line of work whose number is written as in #2.
+spec fn is_comment(text: Str) -> Bool {
+  text.size > 0
+    and text[0] == '#'
+    and (text.size == 1 or not '0' <= text[1] <= '9' or not text.has('|'))
+}
+
 pub fn read(line: Str) -> Statement {
   spec content = unicode.trim(line)
 
   // Only an empty line or a comment is skipped, and a numbered line is always billed.
   claim if succeeds {
-    (result is :blank) == (content.size == 0 or content[0] == '#')
+    (result is :blank) == (content.size == 0 or is_comment(content))
   }
 
   claim if succeeds {
     (result is :entry(_, _)) == (content.size > 0 and '0' <= content[0] <= '9')
   }
+
+  // Only a control character can get an empty line or a comment refused.
+  claim if content.size == 0 or is_comment(content) { succeeds or fails :control_character }
 
   claim if succeeds and result is :entry(entry, _) {
     has_amounts_of(entry, content) and has_subject_of(entry, content)
