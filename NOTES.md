@@ -67,6 +67,8 @@
 - A pair may be declared again, either way around, with the same hours. Different hours make the
   file malformed, and so does an overlap of zero hours or of a panel with itself.
 - A third decimal place makes a line malformed even if it's zero, since `1.500` may mean 1,500.
+- A line such as `#2 | hood` is malformed even if it's indented. As in a line's number, the digits
+  are 0 to 9.
 - Line numbers mean nothing, and may repeat. Messages cite a line's position in its file.
 - A line may be repeated, and each copy is billed. A line of work may have a negative price, as a
   credit, but not negative hours.

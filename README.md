@@ -60,7 +60,9 @@ overlap hood + left fender | 0.4
 ```
 
 The file is UTF-8, and its lines may come in any order. A line has at most 500 characters, unless
-it's a comment or blank.
+it's a comment or blank. A line is malformed if it starts with `#` and a digit and has a `|`
+anywhere, since `#2 | hood | …` could be line 2 or a comment. `# 2 | hood` and `#2 was declined` are
+comments.
 
 - `estimate NAME` and `supplement NUMBER` each appear once. The original is supplement 0.
 - `rate body | PRICE` and `rate paint | PRICE` give the hourly rates, from 1.00 to 9999.99. A file
@@ -156,8 +158,9 @@ apply to all the rules below:
 
 **Reading a file**
 
-- Only blank lines and comments are skipped. If any line can't be understood, the file is malformed,
-  and every such line is cited.
+- Only blank lines and comments are skipped, and a line that starts with `#` and a digit and has a
+  `|` is refused. If any line can't be understood, the file is malformed, and every such line is
+  cited.
 - Each numbered line reaches the estimate once, with its position and its text. Its hours and price
   are exactly the numbers in its last two columns, which have at most two decimal places. A
   deduction never adds to either.

@@ -16,6 +16,7 @@ const max_line_chars = 500
 
 pub table Mistake    | message: Str {
   control_character  | "the line has a control character"
+  hash_before_number | "the line could be a numbered line or a comment: remove the #, or put a space after it for a comment"
   too_long           | "the line has more than 500 characters"
   unknown_statement  | "expected estimate, supplement, rate, overlap or a numbered line"
   missing_name       | "expected the estimate's name, as in: estimate CLM-20417"
@@ -125,6 +126,7 @@ pub fn read(line: Str) -> Statement {
   if line.chars.any(c => c != '\t' and c.is_unsafe_to_print()) { fail Mistake.control_character }
 
   text = unicode.trim(line)
+  if text.bytes is ['#', '0'..='9', ..] and text.has('|') { fail Mistake.hash_before_number }
   if text.is_empty() or text.starts_with("#") { return :blank }
   if line.char_count() > max_line_chars { fail Mistake.too_long }
   if text[0].is_digit() { return read_entry(text) }

@@ -16,6 +16,12 @@ expect read_pair(
 ) is none
 
 expect read(each("", " \t", "# 1 | hood | paint | 1 | 1", "  #")) == :blank
+expect read(each("# 2 | hood", "#2 was declined", "#2", "#|", "##2 | hood", "#a2 | hood")) == :blank
+
+expect read(
+  each("#2 | hood | paint | 1 | 1", " \t#0|", "#12 was declined | ask", "#9{" ".repeat(500)}|")
+) fails :hash_before_number
+
 expect read("Estimate  RO #88 ") == :name("RO #88")
 expect read("supplement\t12") == :supplement(12)
 
