@@ -276,9 +276,17 @@ fn expected_breakdown(plan: Plan, at: Int) -> List<Text> {
   lines + ["Parts {decimal(plan.rows().sum(row => row.cents - row.labor(rates)))}"]
 }
 
-fn expected_note(before: Plan, after: Plan, pair: Neighbors) -> Text? {
+// What a note adds about an overlap that was declared with other hours before it was dropped.
+fn expected_reminder(earlier: [Plan], pair: Neighbors, now: Tenths) -> Text {
+  at = earlier.find_last_where(plan => plan.overlaps.has(pair)) else return ""
+  was = earlier[at].overlaps[pair].tenths
+  if was == now { "" } else { ", and was 0.{was}0 in {title(at)}" }
+}
+
+fn expected_note(earlier: [Plan], after: Plan, pair: Neighbors) -> Text? {
+  before = earlier[earlier.size - 1]
   news: Text = match (before.overlaps.get(pair)?.tenths, after.overlaps.get(pair)?.tenths) {
-    (none, some(now)) => "is now declared, at 0.{now}0 hours"
+    (none, some(now)) => "is now declared, at 0.{now}0 hours{expected_reminder(earlier, pair, now)}"
     (some(was), some(now)) if was != now => "is now 0.{now}0 hours, and was 0.{was}0"
     (some(_), none) if after.paints_both(pair) =>
       "is no longer declared, THOUGH BOTH PANELS ARE PAINTED"
@@ -311,7 +319,7 @@ fn expected_report(all: [Plan]) -> Text {
     lines.push("From {title(at - 1)} to {title(at)}")
     (table_lines, sums) = expected_changes(before, after)
     lines.append(table_lines + expected_rate_notes(before, after))
-    lines.append(Neighbors.all.filter_map(pair => expected_note(before, after, pair)))
+    lines.append(Neighbors.all.filter_map(pair => expected_note(all[..at], after, pair)))
     lines.push(after.headings())
     lines.push("Total of {title(at - 1)} {decimal(before.total().0)} {decimal(before.total().1)}")
     lines.push("Net change {signed(net.0)} {signed(net.1)} {cells(sums)}")
@@ -426,5 +434,42 @@ test "once any revision declares an overlap, painting both panels is deducted or
     deductions = last.rows().count(row => row.place == place(pair))
     warnings = list.count(row => row.starts_with(place(pair)) and row.contains("BOTHPANELS"))
     expect deductions + warnings == 1
+  }
+}
+
+// The harm, without the model's wording: an overlap's hours change, and I'm not shown both figures.
+fn check_both_figures(all: [Plan], seed: u32) {
+  sections = printed(all, seed).split_text("\nFrom ").list()
+  for pair in Neighbors.all {
+    var known: Tenths? = none
+    for at, plan in all {
+      now = plan.overlaps.get(pair)?.tenths else continue
+      if known is some(was) and was != now {
+        notes = bare(sections[at].lines()).filter(row => row.starts_with("Theoverlap{place(pair)}"))
+        expect notes is [note] and note.contains("0.{now}0") and note.contains("was0.{was}0")
+      }
+
+      known = now
+    }
+  }
+}
+
+test "whenever an overlap's hours change, a note gives both figures" (history: History, seed: u32) {
+  check_both_figures(plans(history), seed)
+}
+
+test "every way to keep, drop and resize an overlap over five supplements" {
+  choices: List<Edits> = [
+    [:drop_overlap(:hood_fender)],
+    [:declare(:hood_fender, Overlap { tenths: 1 })],
+    [:declare(:hood_fender, Overlap { tenths: 2, is_turned: true })],
+  ]
+
+  for n in 0..243 {
+    all = plans(List.filled_by(5, at => choices[n / 3.pow(at) % 3]))
+    for given in [all[..], all[1..]] {
+      check_both_figures(given, u32(n))
+      check_plans(given, u32(n))
+    }
   }
 }
