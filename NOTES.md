@@ -37,6 +37,8 @@
 14. A left panel is never taken for a right one.
 15. Two names are one panel only if they differ in nothing but case, spacing, invisible characters,
     the style of accents and punctuation, or a side shortened as a whole first word.
+16. Whenever an overlap's hours differ from its latest earlier declaration among the files that I
+    gave, a note gives both figures.
 
 ## Other rules
 

@@ -87,6 +87,13 @@ comments.
 and there's exactly one deduction. It has the declared hours, and takes something off the price,
 unless a panel is painted at no charge. No other deduction is allowed.
 
+An overlap that's newly declared, altered or dropped gets a note. If it's dropped and later declared
+with other hours, the note also has the hours from the latest of the given files to declare it:
+
+```
+The overlap hood + left fender is now declared, at 0.01 hours, and was 0.40 in the original.
+```
+
 ## Labor rates
 
 **Rates are taken as the file gives them, so check them against those that you agreed to.** A paint

@@ -2,10 +2,11 @@
 import unicode
 import ./causes { Causes, Compared }
 import ./changes { Change }
+import ./declarations { Note }
 import ./estimates { Amount, Estimate, Rate, Trade }
 import ./labor
 import ./overlaps { Accepted }
-import ./panels { Pair, Spellings }
+import ./panels { Spellings }
 import ./undeducted
 
 // Compares each revision with the one before it, breaks down the last one if it has rates, and then
@@ -29,16 +30,21 @@ fn sections_of(revisions: [Accepted]) -> List<Text> {
   // After the heading comes each comparison, once and in order, and then at most a summary.
   claim result.size == revisions.size + if revisions.size == 2 { 0 } else { 1 }
   claim every at in 1..revisions.size {
-    result[at] == comparison(revisions[at - 1].estimate, revisions[at].estimate)
+    result[at] == comparison(
+      revisions[at - 1].estimate,
+      revisions[at].estimate,
+      declarations.notes(revisions)[at],
+    )
   }
 
   first = revisions[0].estimate
   last = revisions[revisions.size - 1].estimate
+  notes = declarations.notes(revisions)
   var sections: List<Text> = ["Estimate {first.name}\n"]
   for at in 1..revisions.size {
     invariant sections.size == at
 
-    sections.push(comparison(revisions[at - 1].estimate, revisions[at].estimate))
+    sections.push(comparison(revisions[at - 1].estimate, revisions[at].estimate, notes[at]))
   }
 
   if revisions.size == 1 {
@@ -53,7 +59,7 @@ fn sections_of(revisions: [Accepted]) -> List<Text> {
   sections
 }
 
-fn comparison(before: Estimate, after: Estimate) -> Text {
+fn comparison(before: Estimate, after: Estimate, declared: [Note]) -> Text {
   listed = changes.between(before, after)
   rates = compared_rates(before, after)
   body = if listed.is_empty() {
@@ -75,7 +81,8 @@ fn comparison(before: Estimate, after: Estimate) -> Text {
     [:left] + headings.map(_ => unicode.Align.right),
   )
 
-  notes = (rate_notes(rates) + overlap_notes(before, after)).map(note => "{note}\n").join("")
+  notes =
+    (rate_notes(rates) + overlap_notes(declared, before, after)).map(note => "{note}\n").join("")
   ["From {title(before)} to {title(after)}\n", body, notes, totals]
     .filter(paragraph => not paragraph.is_empty())
     .join("\n")
@@ -101,30 +108,22 @@ fn rate_notes(rates: Compared?) -> List<Text> {
   })
 }
 
-// A declaration costs nothing by itself, but dropping or shrinking one is a way to bill more.
-fn overlap_notes(before: Estimate, after: Estimate) -> List<Text> {
+fn overlap_notes(notes: [Note], before: Estimate, after: Estimate) -> List<Text> {
   painted = overlaps.painted_panels(after)
-  var notes = List<(Pair, Text)>()
-  for pair, overlap in after.overlaps {
-    earlier = before.overlaps.get(pair)?.hours
-    if earlier == overlap.hours { continue }
-    hours = plain(overlap.hours)
-    news = match earlier {
-      none => "is now declared, at {hours} hours"
-      some(was) => "is now {hours} hours, and was {plain(was)}"
+  notes.map(note => {
+    news: Text = match note.news {
+      :declared(now) => "is now declared, at {plain(now)} hours"
+      :redeclared(now, was, supplement) =>
+        "is now declared, at {plain(now)} hours, and was {plain(was)} in {title_of(supplement)}"
+      :altered(now, was) => "is now {plain(now)} hours, and was {plain(was)}"
+      :dropped if painted.has(note.pair.first) and painted.has(note.pair.second) =>
+        "is no longer declared, THOUGH BOTH PANELS ARE PAINTED"
+      :dropped => "is no longer declared"
     }
 
-    notes.push((pair, "{after.spellings.of_pair(pair)} {news}"))
-  }
-
-  for pair, _ in before.overlaps {
-    if after.overlaps.has(pair) { continue }
-    is_painted = painted.has(pair.first) and painted.has(pair.second)
-    warning = if is_painted { ", THOUGH BOTH PANELS ARE PAINTED" } else { "" }
-    notes.push((pair, "{before.spellings.of_pair(pair)} is no longer declared{warning}"))
-  }
-
-  notes.sorted().map(((_, note)) => "The overlap {note}.")
+    declaring = if note.news is :dropped { before } else { after }
+    "The overlap {declaring.spellings.of_pair(note.pair)} {news}."
+  })
 }
 
 // Starts with its own blank line, so that it adds nothing if there are no rates.
@@ -206,8 +205,10 @@ fn cause_cells(due_to: Causes) -> List<Text> {
   [signed(due_to.work), signed(due_to.rate), signed(due_to.parts)]
 }
 
-fn title(estimate: Estimate) -> Text {
-  if estimate.supplement == 0 { "the original" } else { "supplement {estimate.supplement}" }
+fn title(estimate: Estimate) -> Text { title_of(estimate.supplement) }
+
+fn title_of(supplement: Int) -> Text {
+  if supplement == 0 { "the original" } else { "supplement {supplement}" }
 }
 
 fn in_words(amount: Amount) -> Text { "{plain(amount.hours)} hours, {plain(amount.price)}" }

@@ -74,3 +74,8 @@ for n in $(seq 3 1002); do printf 'estimate LARGE\nsupplement %d\n' "$n" > "empt
 estimate 1003 0 | grep -v -e '^overlap' -e deduct > dropped
 timeout 20 "$PROGRAM" s0 s1 empty* dropped > out
 test "$(grep -c '^  panel .* last declared in supplement 1\.$' out)" = 25000
+
+# They're declared again instead, and smaller.
+estimate 1003 0 | sed 's/0\.4/0.3/' > shrunk
+timeout 20 "$PROGRAM" s0 s1 empty* shrunk > out
+test "$(grep -c 'is now declared, at 0\.30 hours, and was 0\.40 in supplement 1\.$' out)" = 25000
