@@ -187,3 +187,35 @@ test "two names are one panel just when their words, run together, are the same"
     }
   }
 }
+
+// Each fraction that Unicode has a character for, and some that are built of raised and lowered
+// digits, with the way that it's shown.
+fn fractions() -> List<(Text, Text)> {
+  single: List<(Text, Text)> = characters(["No"]).filter_map(c => {
+    (above, some(below)) = unicode.nfkc("{c}").cut_text("\u{2044}") else return none
+    if below.is_empty() { none } else { (Text("{c}"), Text("{above}/{below}")) }
+  })
+
+  single + [
+    ("\u{215f}8", "1/8"),
+    ("\u{215f}\u{2081}\u{2086}", "1/16"),
+    ("\u{2075}\u{2044}\u{2081}\u{2086}", "5/16"),
+    ("\u{b9}\u{b3}/\u{2083}\u{2082}", "13/32"),
+  ]
+}
+
+// The harm: two numbers in a name run together, and are shown as a size that nobody wrote.
+test "no fraction runs into the number beside it" (number: u16) {
+  expect fractions().size > 20
+  for (typed, plain) in fractions() {
+    for gap in ["", "\u{200b}", " ", "-"] {
+      expect shown(["{number}{gap}{typed}\" bolt"]) == "{number} {plain}\" bolt"
+      expect shown(["m\u{ff12}{gap}{typed}"]) == "m2 {plain}"
+      expect shown(["\u{bd}{gap}{typed}"]) == "1/2 {plain}"
+      if typed.char_count() == 1 { expect shown(["{typed}{gap}{number}"]) == "{plain} {number}" }
+    }
+
+    // Nothing else is set apart.
+    expect shown(["x{typed}x{number}/2"]) == "x{plain}x{number}/2"
+  }
+}
