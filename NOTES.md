@@ -83,6 +83,8 @@
 - A panel is shown in lower case, with straight quotation marks. If a file spaces its name in
   several ways, the one with the most words is shown. A removed line is spelled as in the earlier
   revision, and others as in the later.
+- A fraction is also shown apart from a number that follows it, so `¼20` is `1/4 20`. One that's
+  built of raised digits counts too, so `1⁵⁄₁₆` is `1 5/16`.
 - An invisible character doesn't end a word, so `LT` and `fender` with only a zero-width space
   between them are `ltfender`.
 - Overlaps that are newly declared, altered or dropped are noted below the changes. They have no

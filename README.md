@@ -76,7 +76,8 @@ comments.
 - Hours and prices have at most two decimal places, and no commas or currency sign.
 - Case and spacing don't matter in a panel's name, so `Left-Fender` and `leftfender` are both
   `left fender`. Nor does the style of a dash, a quotation mark or a fraction, so `driver’s ¼ panel`
-  is `driver's 1/4 panel`.
+  is `driver's 1/4 panel`. A fraction right after a digit is shown apart from it, so `2¼"` is shown
+  as `2 1/4"`.
 - As the first word of a name, `LT` and `LH` mean `left`, and `RT` and `RH` mean `right`. Reports
   and messages spell the word out, so `RT Door` is shown and ordered as `right door`, but cited
   lines are quoted as written. It has to be the whole word, which a space, a dash or an underscore
