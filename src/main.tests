@@ -1324,3 +1324,77 @@ test "a message sets a fraction apart too, and quotes its line as it's written" 
     expect run_command("s0") == CommandResult { exit_code: 1, stderr: expected }
   })
 }
+
+test "files are compared however their name's dashes and spaces are styled" with scenarios {
+  s0 = """
+    estimate CLM-7 Ford
+    supplement 0
+    1 | hood | paint | 2.8 | 173.60
+    """
+
+  s1 = """
+    estimate clm\u{2013}7\u{a0}Ford
+    supplement 1
+    1 | hood | paint | 2.8 | 173.60
+    # 2 | hazardous waste | sublet | 0 | 45.00
+    """
+
+  s2 = """
+    estimate CLM-\u{200b}7  Ford
+    supplement 2
+    1 | hood | paint | 2.8 | 173.60
+    #2 was declined
+    """
+
+  expected = """
+    Estimate CLM-7 Ford
+
+    From the original to supplement 1
+
+    No lines changed.
+
+                           Hours   Price
+    Total of the original   2.80  173.60
+    Net change              0.00    0.00
+    Total of supplement 1   2.80  173.60
+
+    From supplement 1 to supplement 2
+
+    No lines changed.
+
+                           Hours   Price
+    Total of supplement 1   2.80  173.60
+    Net change              0.00    0.00
+    Total of supplement 2   2.80  173.60
+
+    Overall, from the original to supplement 2: 0.00 hours, 0.00
+
+    """
+
+  scenarios.run(main, autostart: false, () => {
+    expect run_on([("s0", s0), ("s1", s1), ("s2", s2)]) == CommandResult { stdout: expected }
+  })
+}
+
+test "names that only have the same digits are different estimates" with scenarios {
+  s0 = """
+    estimate CLM 1-23
+    supplement 0
+    1 | hood | paint | 2.8 | 173.60
+    """
+
+  s1 = """
+    estimate CLM 12-3
+    supplement 1
+    1 | hood | paint | 2.8 | 173.60
+    """
+
+  expected = """
+    s0 and s1 are different estimates: CLM 1-23 and CLM 12-3
+
+    """
+
+  scenarios.run(main, autostart: false, () => {
+    expect run_on([("s0", s0), ("s1", s1)]) == CommandResult { exit_code: 2, stderr: expected }
+  })
+}
