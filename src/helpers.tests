@@ -1,6 +1,7 @@
 // For the tests that write estimates and read reports as text. None of this uses the program's
 // code.
 import random
+import unicode
 
 // With few panels, lines often repeat or name the same ones. They're in alphabetical order.
 pub table Part | spelling: Str {
@@ -63,4 +64,18 @@ pub fn shuffled<T: Copy>(items: [T], seed: u32) -> List<T> {
   var rng = random.new(seed), result = copy items
   rng.shuffle(edit result)
   result
+}
+
+// The characters that have any of these properties, by Unicode's own tables.
+pub fn characters(properties: [Str]) -> List<Char> {
+  var found = List<Char>()
+  for property in properties {
+    for range in (unicode.property_ranges(property) else panic("that's a property")).chunks(2) {
+      for code in range[0]..=range[1] {
+        found.push(Char.of(u32(code)) else panic("that's a character"))
+      }
+    }
+  }
+
+  found
 }

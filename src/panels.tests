@@ -1,3 +1,5 @@
+import ./helpers { characters }
+
 fn panel(typed: Str) -> Panel? { Name.read(typed)?.panel }
 
 test "a panel has one spelling" {
@@ -112,20 +114,6 @@ test "a name that only starts like a side is shown as it's written" {
 }
 
 expect shown(["left6''"]) == "left6\""
-
-// The characters that have any of these properties, by Unicode's own tables.
-fn characters(properties: [Str]) -> List<Char> {
-  var found = List<Char>()
-  for property in properties {
-    for range in (unicode.property_ranges(property) else panic("that's a property")).chunks(2) {
-      for code in range[0]..=range[1] {
-        found.push(Char.of(u32(code)) else panic("that's a character"))
-      }
-    }
-  }
-
-  found
-}
 
 // Whether `typed`, in the middle of a name, makes the same panel as `plain` does.
 fn reads_as(typed: Str, plain: Str) -> Bool { panel("a{typed}b") == Panel("a{plain}b") }
