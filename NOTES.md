@@ -62,8 +62,10 @@
   every paint line of its panels.
 - A line of more than 500 characters is malformed, unless it's a comment or blank. They're counted
   as written, so `LT` is two.
-- The files must all name the same estimate, ignoring case, and have different supplement numbers.
-  The numbers may have gaps. Either all of them have rates or none does.
+- The files must all name the same estimate, and have different supplement numbers. The numbers may
+  have gaps. Either all of them have rates or none does.
+- In an estimate's name, a symbol that draws nothing, such as a blank Braille cell, is a space. An
+  underscore isn't a dash, and the style of a quotation mark or a fraction counts.
 - A rate that's given twice makes the file malformed, even if it's the same both times. A missing
   rate is named, once the other one's line is understood.
 - A pair may be declared again, either way around, with the same hours. Different hours make the

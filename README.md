@@ -65,6 +65,9 @@ anywhere, since `#2 | hood | …` could be line 2 or a comment. `# 2 | hood` and
 comments.
 
 - `estimate NAME` and `supplement NUMBER` each appear once. The original is supplement 0.
+- The files have to give the same name, ignoring case and invisible characters. Any run of white
+  space is one space, and any dash is a hyphen, but `CLM-7`, `CLM 7` and `CLM7` all differ. The
+  report's heading has the name as the lowest-numbered revision writes it.
 - `rate body | PRICE` and `rate paint | PRICE` give the hourly rates, from 1.00 to 9999.99. A file
   has both, once each, or neither, and if one of the files has them, all must. With rates, a file's
   lines may add up to at most 1,000,000 hours, ignoring signs.
@@ -255,8 +258,8 @@ leaves all this out for files without rates.
   The exit code is 2 if one is malformed, and 1 if not.
 - The exit code is 2 if a file can't be read, or if each is sound but they don't belong together.
 
-What's said about files that can't be read or don't belong together, the file names in messages, and
-the exit code for wrong arguments are only tested.
+Which names are the same estimate is only tested. So are what's said about files that can't be read
+or don't belong together, the file names in messages, and the exit code for wrong arguments.
 
 **The tests** compare whole reports with a plain model's, for generated histories of up to six
 revisions whose deductions are added, removed, repriced and turned around, and add up the printed

@@ -1,6 +1,7 @@
 // Panels, and pairs of them. A panel is the same however its name is written, so that the overlap
 // rule can't be dodged by writing it another way.
 import unicode
+import ./typography
 
 // A panel's name with its spaces left out and its side in full. It's for comparing and ordering,
 // and `Spellings` has the one to show.
@@ -105,10 +106,6 @@ fn unspaced(spelling: Str) -> Text {
 // What a reader takes a character for, or none if it can't be seen.
 fn plain_form(c: Char) -> Char? {
   match c {
-    // The dashes that Unicode doesn't class as dash punctuation, and symbols that draw nothing.
-    '\u{2d7}' | '\u{2043}' | '\u{2053}' | '\u{2212}' => ' '
-    '\u{2800}' | '\u{fffc}' | '\u{1d159}' => ' '
-
     // Single quotation marks, the prime, and what else is typed for an apostrophe.
     '\u{2018}'..='\u{201b}' | '\u{2039}' | '\u{203a}' => '\''
     '\u{2032}' | '`' | '\u{2b9}' | '\u{2bc}' => '\''
@@ -119,10 +116,10 @@ fn plain_form(c: Char) -> Char? {
 
     // The slashes of fractions.
     '\u{2044}' | '\u{2215}' => '/'
-    else => match unicode.category(c) {
-      :dash_punctuation | :connector_punctuation => ' '
-      :format => none
-      else => if unicode.is_default_ignorable(c) { none } else { c }
+    else => match typography.kind(c) {
+      :space | :dash | :underscore => ' '
+      :invisible => none
+      :other => c
     }
   }
 }

@@ -6,6 +6,7 @@ import ./estimates { Estimate }
 import ./overlaps { Accepted }
 import ./parser
 import ./problems { Problem }
+import ./typography
 
 pub data File { name: Text, text: Text }
 
@@ -13,7 +14,7 @@ pub data File { name: Text, text: Text }
 // `rejected` means that a revision breaks the overlap rules.
 pub type Refusal = invalid(messages: List<Text>) | rejected(messages: List<Text>)
 
-// `series` is the estimate's name, without its case.
+// `series` is the estimate's name, as `series_of` gives it.
 type Revision { file_name: Text, series: Text, accepted: Accepted }
 
 fn Revision.supplement(self) -> Int { @accepted.estimate.supplement }
@@ -79,7 +80,23 @@ fn check(file: File) -> Revision {
     fail Refusal.rejected(rejected.problems.map(problem => describe_rejection(problem, file)))
   }
 
-  Revision { file_name: file.name, series: unicode.name_key(accepted.estimate.name), accepted }
+  Revision { file_name: file.name, series: series_of(accepted.estimate.name), accepted }
+}
+
+// An estimate's name, for comparing. Unlike a panel's, it keeps its spaces and hyphens, since
+// CLM 1-23 isn't CLM 12-3.
+fn series_of(name: Str) -> Text {
+  var plain = ""
+  for c in name.chars {
+    match typography.kind(c) {
+      :space => plain.push(' ')
+      :dash => plain.push('-')
+      :invisible => {}
+      :underscore | :other => plain.push_char(c)
+    }
+  }
+
+  unicode.name_key(unicode.words(plain).join(" "))
 }
 
 fn describe_rejection(problem: Problem, file: File) -> Text {

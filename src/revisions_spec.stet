@@ -18,7 +18,7 @@ spec fn is_acceptable(file: File) -> Bool {
 spec fn belong_together(first: File, second: File) -> Bool {
   estimate_in(first) is some(a)
     and estimate_in(second) is some(b)
-    and unicode.name_key(a.name) == unicode.name_key(b.name)
+    and series_of(a.name) == series_of(b.name)
     and a.supplement != b.supplement
     and (a.rates is none) == (b.rates is none)
 }
@@ -44,8 +44,7 @@ spec fn are_complaints_of(messages: [Text], files: [File]) -> Bool {
 }
 
 spec fn comes_from(revision: Revision, file: File) -> Bool {
-  holds(file, revision.accepted)
-    and revision.series == unicode.name_key(revision.accepted.estimate.name)
+  holds(file, revision.accepted) and revision.series == series_of(revision.accepted.estimate.name)
 }
 
 spec fn are_in_order(revisions: [Accepted]) -> Bool {
