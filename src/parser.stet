@@ -96,6 +96,11 @@ pub fn parse(text: Str) -> Estimate {
     problems: found,
   } = take draft
 
+  prove names.map(each => each.0) == names_in(file)
+  prove supplements.map(each => each.0) == supplements_in(file)
+  prove body_rates.size == rates_in(file, :body).size
+  prove paint_rates.size == rates_in(file, :paint).size
+
   var problems = found
   name = only("estimate NAME", names, edit problems)
   supplement = only("supplement NUMBER", supplements, edit problems)
@@ -118,6 +123,12 @@ pub fn parse(text: Str) -> Estimate {
 }
 
 fn Draft.add(edit self, line: Str, take source: Source) {
+  // A line adds a problem just when it isn't understood, or gives a known overlap other hours.
+  claim @problems.is_empty()
+    == ((old @problems).is_empty()
+      and meaning(line) is not none
+      and has_declaration(@overlaps, line))
+
   statement = statements.read(line) catch mistake {
     @problems.push(Problem { message: mistake.message, sources: [source] })
     return
@@ -153,6 +164,9 @@ fn Draft.declare(edit self, pair: Pair, overlap: Overlap) {
 
 // Returns the value of a statement that must appear exactly once, or else adds a problem.
 fn only<T: Copy>(form: Str, found: [(T, Source)], edit problems: List<Problem>) -> T? {
+  claim if found is [(value, _)] { result == value } else { result is none }
+  claim problems.is_empty() == ((old problems).is_empty() and found.size == 1)
+
   if found is [(value, _)] { return value }
   problems.push(Problem {
     message: "expected exactly one line of the form: {form}",
