@@ -165,7 +165,7 @@ apply to all the rules below:
   style of punctuation, and reading `LT`, `LH`, `RT` and `RH`.
 - **What's printed is only tested.** The proofs are about the verdicts, changes, amounts and cited
   lines that the program works out. They don't cover turning those into tables and messages, or the
-  order of the changes and the notes.
+  order of the changes.
 
 **Reading a file**
 
@@ -221,8 +221,17 @@ Which fault a message names is only tested.
 - The changes' effects add up to the difference in totals, to the cent and to the hundredth of an
   hour.
 
-Showing a removal and an addition as one change, the notes on overlaps and the overall difference
-are only tested.
+Showing a removal and an addition as one change, and the overall difference, are only tested.
+
+**The notes on overlaps**
+
+- From one revision to the next, each overlap that's newly declared, altered or dropped gets one
+  note that says which, and no other gets any. The notes are in order of their pairs.
+- Whenever an overlap's hours differ from its latest earlier declaration among the files given, its
+  note has both figures. If it was dropped in between, the note also has that declaration's
+  supplement number. If they don't differ, it has no earlier figure.
+
+The warning that both panels of a dropped overlap are painted is only tested.
 
 **Labor and parts**
 

@@ -1,5 +1,6 @@
 // The overlaps that weren't deducted from the revision that's paid, which is the last. The overlap
 // rules allow them, but each could hide shared paint work that's billed twice.
+import ./declarations { declares, is_latest_to_declare }
 import ./estimates { Estimate, Hours }
 import ./overlaps { Accepted, paints }
 import ./panels { Pair, Panel }
@@ -10,16 +11,8 @@ pub type Reason =
 
 pub data Row { pair: Pair, hours: Hours, reason: Reason }
 
-spec fn declares(revision: Accepted, pair: Pair) -> Bool { revision.estimate.overlaps.has(pair) }
-
 spec fn paints_both(estimate: Estimate, pair: Pair) -> Bool {
   paints(estimate, pair.first) and paints(estimate, pair.second)
-}
-
-spec fn is_latest_to_declare(revisions: [Accepted], at: Int, pair: Pair) -> Bool {
-  0 <= at < revisions.size
-    and declares(revisions[at], pair)
-    and every later in at + 1..revisions.size { not declares(revisions[later], pair) }
 }
 
 spec fn belongs_on_list(revisions: [Accepted], pair: Pair) -> Bool {
