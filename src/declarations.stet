@@ -117,7 +117,6 @@ pub proof fn both_figures_are_noted(revisions: [Accepted], at: Size, earlier: Si
   } by {
     prove was_last_in(revisions, at, pair, earlier)
     prove if notes(revisions) returns all { are_notes_on(revisions, at, all[at]) }
-    prove if notes(revisions) returns all { all[at].count(note => note.pair == pair) == 1 }
   }
 }
 
