@@ -31,7 +31,9 @@
 11. In an accepted revision with rates, each deduction takes off at least its labor, or the cheaper
     paint line's price if that's less.
 12. Files without rates get the report and the exit code that they got before there were rates,
-    except where reading LT, LH, RT and RH as sides changes a name or makes two names one panel.
+    except by a later rule that applies with or without rates. Those are the rules on shortened
+    sides, lines such as `#2 | hood`, overlaps that are declared again, how a fraction is shown and
+    how an estimate's name is compared.
 13. Changing a name's first word from `left` to `LT` or `LH`, or from `right` to `RT` or `RH`, never
     changes whether a revision is accepted, and never shows as a change.
 14. A left panel is never taken for a right one.

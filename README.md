@@ -275,9 +275,11 @@ revisions whose deductions are added, removed, repriced and turned around, and a
 rows. The histories have every operation, and overlaps that are dropped or aren't due. The tests
 compare the messages and cited lines with another model's, for up to four files with three overlaps
 each. Both models are run with and without rates, and with sides shortened at random. The tests try
-every dash, quotation mark and invisible character in a panel's name, misspell each letter of an
-overlap's names, and run the built program on estimates of up to 150,000 lines, including lopsided
-ones.
+every dash, quotation mark and invisible character in a panel's name, every dash, space and
+invisible character in an estimate's, every fraction beside a number, and short names that start
+like a side. They check the printed order of the notes and the closing list on names such as
+`RTV sealant`, misspell each letter of an overlap's names, and run the built program on estimates of
+up to 150,000 lines, including lopsided ones.
 
 **Checked at run time.** Arithmetic is checked for overflow. That the limits on amounts, hours and
 rates rule one out is only tested, on the largest amounts.
