@@ -59,12 +59,13 @@ overlap hood + left fender | 0.4
 3 | left fender + hood | deduct | -0.4 | -24.80
 ```
 
-The file is UTF-8, and its lines may come in any order. A line has at most 500 characters, unless
-it's a comment or blank. A line is malformed if it starts with `#` and a digit and has a `|`
-anywhere, since `#2 | hood | …` could be line 2 or a comment. `# 2 | hood` and `#2 was declined` are
-comments.
+The file is UTF-8, and its lines may come in any order. A line has at most 500 characters as it's
+written, unless it's a comment or blank. A line is malformed if it starts with `#` and a digit and
+has a `|` anywhere, since `#2 | hood | …` could be line 2 or a comment. `# 2 | hood` and
+`#2 was declined` are comments.
 
-- `estimate NAME` and `supplement NUMBER` each appear once. The original is supplement 0.
+- `estimate NAME` and `supplement NUMBER` each appear once. The original is supplement 0. The files
+  must have different numbers, which may have gaps.
 - The files have to give the same name, ignoring case and invisible characters. Any run of white
   space is one space, and any dash is a hyphen, but `CLM-7`, `CLM 7` and `CLM7` all differ. The
   report's heading has the name as the lowest-numbered revision writes it.
@@ -81,6 +82,8 @@ comments.
   `left fender`. Nor does the style of a dash, a quotation mark or a fraction, so `driver’s ¼ panel`
   is `driver's 1/4 panel`. A fraction right after a digit is shown apart from it, so `2¼"` is shown
   as `2 1/4"`.
+- A styled letter or digit is read as the plain one, so `m²` and `m2` are one panel, shown as `m2`.
+  Two parts can't be told apart by such a style alone.
 - As the first word of a name, `LT` and `LH` mean `left`, and `RT` and `RH` mean `right`. Reports
   and messages spell the word out, so `RT Door` is shown and ordered as `right door`, but cited
   lines are quoted as written. It has to be the whole word, which a space, a dash or an underscore
@@ -89,7 +92,9 @@ comments.
 
 **The overlap rules.** When both panels of a declared overlap are painted, each has one paint line,
 and there's exactly one deduction. It has the declared hours, and takes something off the price,
-unless a panel is painted at no charge. No other deduction is allowed.
+unless a panel is painted at no charge. No other deduction is allowed. Only a `paint` line counts
+as painting, so blending doesn't. Each revision is judged by its own declarations, so a supplement
+may drop an overlap or shrink it.
 
 An overlap that's newly declared, altered or dropped gets a note. If it's dropped and later declared
 with other hours, the note also has the hours from the latest of the given files to declare it:
