@@ -3,6 +3,11 @@
 import random
 import unicode
 
+// The text of a revision of estimate A. Its name and number come first, so `lines` start at line 3.
+pub fn estimate_text(supplement: Int, lines: [Str]) -> Text {
+  "estimate A\nsupplement {supplement}\n{lines.join("\n")}\n"
+}
+
 // With few panels, lines often repeat or name the same ones. They're in alphabetical order.
 pub table Part | spelling: Str {
   door         | "door"

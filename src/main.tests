@@ -1,18 +1,29 @@
 // These tests run the real main on a simulated machine.
+import shlex
 import server/scenarios { CommandResult, run_command, start_command, write_file }
+import ./helpers { estimate_text }
+
+with scenarios
+
+// Runs `scene` on a machine that has these files, each of which is a name and its contents.
+fn with_files(files: [(Str, [u8])], scene: fn()) {
+  scenarios.run(main, autostart: false, () => {
+    for (name, contents) in files { write_file(name, contents) }
+    scene()
+  })
+}
+
+// Runs the command on these files, in the order that they're given.
+pub fn run_on(files: [(Str, [u8])]) -> CommandResult {
+  arguments = shlex.join(files.map(((name, _)) => name))
+  var outcome = CommandResult {}
+  with_files(files, () => { outcome = run_command(arguments) })
+  outcome
+}
 
 const original: [u8] = embed "../examples/original.txt"
 const supplement_1: [u8] = embed "../examples/supplement-1.txt"
 const supplement_2: [u8] = embed "../examples/supplement-2.txt"
-
-fn with_examples(scene: fn()) {
-  scenarios.run(main, autostart: false, () => {
-    write_file("s0", original)
-    write_file("s1", supplement_1)
-    write_file("s2", supplement_2)
-    scene()
-  })
-}
 
 const rejection = """
   s2: rejected: shared paint labor on hood + left fender is billed twice: 0.40 hours must be deducted
@@ -22,7 +33,7 @@ const rejection = """
 
   """
 
-test "revisions are compared in order of their numbers" with scenarios {
+test "revisions are compared in order of their numbers" {
   expected = """
     Estimate CLM-20417
 
@@ -42,87 +53,70 @@ test "revisions are compared in order of their numbers" with scenarios {
 
     """
 
-  with_examples(() => {
-    expect run_command("s0 s1") == CommandResult { stdout: expected }
-    expect run_command("s1 s0") == CommandResult { stdout: expected }
-  })
+  s0 = ("s0", original)
+  s1 = ("s1", supplement_1)
+  expect run_on([s0, s1]) == CommandResult { stdout: expected }
+  expect run_on([s1, s0]) == CommandResult { stdout: expected }
 }
 
-test "supplement 10 comes after supplement 9" with scenarios {
-  with_examples(() => {
-    write_file("s10", "estimate a\nsupplement 10")
-    write_file("s9", "estimate A\nsupplement 9")
-    expect run_command("s10 s9").stdout
-      .starts_with("Estimate A\n\nFrom supplement 9 to supplement 10\n")
-  })
+test "supplement 10 comes after supplement 9" {
+  expect run_on([("s10", "estimate a\nsupplement 10"), ("s9", "estimate A\nsupplement 9")]).stdout
+    .starts_with("Estimate A\n\nFrom supplement 9 to supplement 10\n")
 }
 
-test "a revision that bills twice is rejected wherever it's given" with scenarios {
-  arguments = each("s2", "s0 s1 s2", "s2 s0")
-  with_examples(() => {
-    expect run_command(arguments) == CommandResult { exit_code: 1, stderr: rejection }
-  })
+test "a revision that bills twice is rejected wherever it's given" {
+  s0 = ("s0", original)
+  s1 = ("s1", supplement_1)
+  s2 = ("s2", supplement_2)
+  for outcome in [run_on([s2]), run_on([s0, s1, s2]), run_on([s2, s0])] {
+    expect outcome == CommandResult { exit_code: 1, stderr: rejection }
+  }
 }
 
-test "the problems of every file are shown" with scenarios {
-  with_examples(() => {
-    write_file("bad", "estimate CLM-20417\nsupplement 3\nhello")
-    expect run_command("s2 s0 bad") == CommandResult {
-      exit_code: 2,
-      stderr: "{rejection}bad: expected estimate, supplement, rate, overlap or a numbered line\n  bad:3: hello\n",
-    }
-  })
+test "the problems of every file are shown" {
+  bad = "estimate CLM-20417\nsupplement 3\nhello"
+  expect run_on([("s2", supplement_2), ("s0", original), ("bad", bad)]) == CommandResult {
+    exit_code: 2,
+    stderr: "{rejection}bad: expected estimate, supplement, rate, overlap or a numbered line\n  bad:3: hello\n",
+  }
 }
 
-test "no message is left out, however many there are" with scenarios {
-  with_examples(() => {
-    expect run_command("s2 ".repeat(30).trim())
-      == CommandResult { exit_code: 1, stderr: rejection.repeat(30) }
-  })
+test "no message is left out, however many there are" {
+  expect run_on(List.filled(30, ("s2", supplement_2)))
+    == CommandResult { exit_code: 1, stderr: rejection.repeat(30) }
 }
 
-test "a file's name can't start a line of its own in a message" with scenarios {
-  with_examples(() => {
-    write_file("a\nb", original)
-    expect run_command("s0 'a\nb'").stderr == "s0 and a\u{fffd}b are both supplement 0\n"
-  })
+test "a file's name can't start a line of its own in a message" {
+  expect run_on([("s0", original), ("a\nb", original)]).stderr
+    == "s0 and a\u{fffd}b are both supplement 0\n"
 }
 
-test "files that don't belong together are refused" with scenarios {
-  with_examples(() => {
-    write_file("other", "estimate CLM-9\nsupplement 1")
-    expect run_command("s0 other") == CommandResult {
-      exit_code: 2,
-      stderr: "s0 and other are different estimates: CLM-20417 and CLM-9\n",
-    }
+test "files that don't belong together are refused" {
+  expect run_on([("s0", original), ("other", "estimate CLM-9\nsupplement 1")]) == CommandResult {
+    exit_code: 2,
+    stderr: "s0 and other are different estimates: CLM-20417 and CLM-9\n",
+  }
 
-    expect run_command("s1 s0 s1")
-      == CommandResult { exit_code: 2, stderr: "s1 and s1 are both supplement 1\n" }
-  })
+  expect run_on([("s1", supplement_1), ("s0", original), ("s1", supplement_1)])
+    == CommandResult { exit_code: 2, stderr: "s1 and s1 are both supplement 1\n" }
 }
 
-test "files that can't be read, and wrong arguments" with scenarios {
-  with_examples(() => {
+test "files that can't be read, and wrong arguments" {
+  with_files([("s0", original), ("binary", [u8(0xff)])], () => {
     expect run_command("s0 x")
       == CommandResult { exit_code: 2, stderr: "estdiff: \"x\": no such file or folder\n" }
-    write_file("binary", [u8(0xff)])
     expect run_command("binary").exit_code == 2
     expect run_command("").exit_code == 2
     expect run_command("--help").stdout.contains("usage")
   })
 }
 
-test "a report that can't be written isn't a success" with scenarios {
-  with_examples(() => {
+test "a report that can't be written isn't a success" {
+  with_files([("s0", original), ("s1", supplement_1)], () => {
     process = start_command("s0 s1")
     process.close_output()
     expect process.wait_for_exit(1m) == 3
   })
-}
-
-// Writes the file s0 for the original, s1 for supplement 1, and so on.
-fn write_revision(supplement: Int, lines: [Str]) {
-  write_file("s{supplement}", "estimate CLM-7\nsupplement {supplement}\n{lines.join("\n")}\n")
 }
 
 const overlap = "overlap hood + left fender | 0.4"
@@ -130,9 +124,9 @@ const hood = "1 | hood | paint | 2.8 | 173.60"
 const fender = "2 | left fender | paint | 2.2 | 136.40"
 const deduction = "3 | left fender + hood | deduct | -0.4 | -24.80"
 
-test "dropping an overlap gets no warning if one of its panels is only blended" with scenarios {
+test "dropping an overlap gets no warning if one of its panels is only blended" {
   expected = """
-    Estimate CLM-7
+    Estimate A
 
     From the original to supplement 1
 
@@ -150,16 +144,14 @@ test "dropping an overlap gets no warning if one of its panels is only blended" 
 
     """
 
-  scenarios.run(main, autostart: false, () => {
-    write_revision(0, [overlap, hood, fender, deduction])
-    write_revision(1, [hood, "2 | left fender | blend | 1.1 | 68.20"])
-    expect run_command("s0 s1") == CommandResult { stdout: expected }
-  })
+  s0 = estimate_text(0, [overlap, hood, fender, deduction])
+  s1 = estimate_text(1, [hood, "2 | left fender | blend | 1.1 | 68.20"])
+  expect run_on([("s0", s0), ("s1", s1)]) == CommandResult { stdout: expected }
 }
 
-test "an overlap whose declaration is misspelled is listed" with scenarios {
+test "an overlap whose declaration is misspelled is listed" {
   expected = """
-    Estimate CLM-7
+    Estimate A
 
     Accepted the original: 5.00 hours, 310.00
 
@@ -168,15 +160,13 @@ test "an overlap whose declaration is misspelled is listed" with scenarios {
 
     """
 
-  scenarios.run(main, autostart: false, () => {
-    write_revision(0, ["overlap hoood + left fender | 0.4", hood, fender])
-    expect run_command("s0") == CommandResult { stdout: expected }
-  })
+  s0 = estimate_text(0, ["overlap hoood + left fender | 0.4", hood, fender])
+  expect run_on([("s0", s0)]) == CommandResult { stdout: expected }
 }
 
-test "an overlap whose paint line names the panel another way is listed" with scenarios {
+test "an overlap whose paint line names the panel another way is listed" {
   expected = """
-    Estimate CLM-7
+    Estimate A
 
     From the original to supplement 1
 
@@ -193,21 +183,19 @@ test "an overlap whose paint line names the panel another way is listed" with sc
 
     """
 
-  scenarios.run(main, autostart: false, () => {
-    write_revision(0, [overlap, hood, "4 | left fender | repair | 2 | 124.00"])
-    write_revision(1, [
-      overlap,
-      hood,
-      "4 | left fender | repair | 2 | 124.00",
-      "5 | L fender | paint | 2.2 | 136.40",
-    ])
-    expect run_command("s0 s1") == CommandResult { stdout: expected }
-  })
+  s0 = estimate_text(0, [overlap, hood, "4 | left fender | repair | 2 | 124.00"])
+  s1 = estimate_text(1, [
+    overlap,
+    hood,
+    "4 | left fender | repair | 2 | 124.00",
+    "5 | L fender | paint | 2.2 | 136.40",
+  ])
+  expect run_on([("s0", s0), ("s1", s1)]) == CommandResult { stdout: expected }
 }
 
-test "an overlap is listed if one of its panels is only blended" with scenarios {
+test "an overlap is listed if one of its panels is only blended" {
   expected = """
-    Estimate CLM-7
+    Estimate A
 
     Accepted supplement 3: 3.60 hours, 223.20
 
@@ -216,23 +204,19 @@ test "an overlap is listed if one of its panels is only blended" with scenarios 
 
     """
 
-  scenarios.run(main, autostart: false, () => {
-    write_revision(3, [overlap, "1 | hood | blend | 1.4 | 86.80", fender])
-    expect run_command("s3") == CommandResult { stdout: expected }
-  })
+  s3 = estimate_text(3, [overlap, "1 | hood | blend | 1.4 | 86.80", fender])
+  expect run_on([("s3", s3)]) == CommandResult { stdout: expected }
 }
 
-test "a rejected run has no list" with scenarios {
-  scenarios.run(main, autostart: false, () => {
-    write_revision(0, [overlap, "overlap hood + roof | 0.2", hood, fender])
-    expect run_command("s0") is CommandResult { exit_code: 1, stdout: "", stderr, .. }
-      and stderr.contains("billed twice")
-  })
+test "a rejected run has no list" {
+  s0 = estimate_text(0, [overlap, "overlap hood + roof | 0.2", hood, fender])
+  expect run_on([("s0", s0)]) is CommandResult { exit_code: 1, stdout: "", stderr, .. }
+    and stderr.contains("billed twice")
 }
 
-test "an overlap that's dropped before its second panel is painted is listed" with scenarios {
+test "an overlap that's dropped before its second panel is painted is listed" {
   expected = """
-    Estimate CLM-7
+    Estimate A
 
     From the original to supplement 1
 
@@ -262,17 +246,15 @@ test "an overlap that's dropped before its second panel is painted is listed" wi
 
     """
 
-  scenarios.run(main, autostart: false, () => {
-    write_revision(0, [overlap, hood])
-    write_revision(1, [hood])
-    write_revision(2, [hood, fender])
-    expect run_command("s2 s0 s1") == CommandResult { stdout: expected }
-  })
+  s0 = estimate_text(0, [overlap, hood])
+  s1 = estimate_text(1, [hood])
+  s2 = estimate_text(2, [hood, fender])
+  expect run_on([("s2", s2), ("s0", s0), ("s1", s1)]) == CommandResult { stdout: expected }
 }
 
-test "the list has each pair once, in order, with its latest declaration" with scenarios {
+test "the list has each pair once, in order, with its latest declaration" {
   expected = """
-    Estimate CLM-7
+    Estimate A
 
     From the original to supplement 1
 
@@ -311,27 +293,24 @@ test "the list has each pair once, in order, with its latest declaration" with s
 
     """
 
-  scenarios.run(main, autostart: false, () => {
-    write_revision(0, [overlap, hood])
-    write_revision(1, ["overlap LeftFender + Hood | 0.3", hood])
-    write_revision(4, [
-      "overlap trunk + roof | 0.3",
-      "overlap roof + hood | 0.2",
-      "overlap Hood + Roof | 0.20",
-      "overlap right fender + hood | 0.4",
-      hood,
-      fender,
-      "3 | right fender | paint | 2.2 | 136.40",
-      "4 | hood + right fender | deduct | -0.4 | -24.80",
-    ])
-    expect run_command("s0 s1 s4") == CommandResult { stdout: expected }
-  })
+  s0 = estimate_text(0, [overlap, hood])
+  s1 = estimate_text(1, ["overlap LeftFender + Hood | 0.3", hood])
+  s4 = estimate_text(4, [
+    "overlap trunk + roof | 0.3",
+    "overlap roof + hood | 0.2",
+    "overlap Hood + Roof | 0.20",
+    "overlap right fender + hood | 0.4",
+    hood,
+    fender,
+    "3 | right fender | paint | 2.2 | 136.40",
+    "4 | hood + right fender | deduct | -0.4 | -24.80",
+  ])
+  expect run_on([("s0", s0), ("s1", s1), ("s4", s4)]) == CommandResult { stdout: expected }
 }
 
-test "an overlap that's dropped, and then declared again and deducted, isn't listed"
-    with scenarios {
+test "an overlap that's dropped, and then declared again and deducted, isn't listed" {
   expected = """
-    Estimate CLM-7
+    Estimate A
 
     From the original to supplement 1
 
@@ -361,31 +340,21 @@ test "an overlap that's dropped, and then declared again and deducted, isn't lis
 
     """
 
-  scenarios.run(main, autostart: false, () => {
-    write_revision(0, [overlap, hood])
-    write_revision(1, [hood, fender])
-    write_revision(2, [overlap, hood, fender, deduction])
-    expect run_command("s0 s1 s2") == CommandResult { stdout: expected }
-  })
+  s0 = estimate_text(0, [overlap, hood])
+  s1 = estimate_text(1, [hood, fender])
+  s2 = estimate_text(2, [overlap, hood, fender, deduction])
+  expect run_on([("s0", s0), ("s1", s1), ("s2", s2)]) == CommandResult { stdout: expected }
 }
 
-test "a file with only one of the rates is malformed" with scenarios {
-  scenarios.run(main, autostart: false, () => {
-    write_revision(0, ["rate body | 62.00", "1 | hood | repair | 1.0 | 62.00"])
-    expect run_command("s0") == CommandResult {
-      exit_code: 2,
-      stderr: "s0: expected exactly one line of the form: rate paint | PRICE\n",
-    }
-  })
+test "a file with only one of the rates is malformed" {
+  s0 = estimate_text(0, ["rate body | 62.00", "1 | hood | repair | 1.0 | 62.00"])
+  expect run_on([("s0", s0)]) == CommandResult {
+    exit_code: 2,
+    stderr: "s0: expected exactly one line of the form: rate paint | PRICE\n",
+  }
 }
 
-// Runs the command on these files, each of which is a name and a text.
-fn run_on(files: [(Str, Str)]) -> CommandResult {
-  for (name, text) in files { write_file("{name}", text) }
-  run_command(files.map(((name, _)) => name).join(" "))
-}
-
-test "files don't belong together if only some have rates" with scenarios {
+test "files don't belong together if only some have rates" {
   rated = """
     estimate A
     supplement 0
@@ -406,35 +375,28 @@ test "files don't belong together if only some have rates" with scenarios {
     3 | hood + roof | deduct | -0.4 | -0.01
     """
 
-  scenarios.run(main, autostart: false, () => {
-    expect run_on([("a", rated), ("b", unrated)])
-      == CommandResult { exit_code: 2, stderr: "a and b don't belong together: only a has rates\n" }
+  expect run_on([("a", rated), ("b", unrated)])
+    == CommandResult { exit_code: 2, stderr: "a and b don't belong together: only a has rates\n" }
 
-    expect run_on([("a", rated), ("b", "estimate A\nsupplement 0")]).stderr
-      == "a and b are both supplement 0\na and b don't belong together: only a has rates\n"
-  })
+  expect run_on([("a", rated), ("b", "estimate A\nsupplement 0")]).stderr
+    == "a and b are both supplement 0\na and b don't belong together: only a has rates\n"
 }
 
-test "wherever the files with rates come, it has to be all of them or none" with scenarios {
+test "wherever the files with rates come, it has to be all of them or none" {
   are_rated = [each(false, true), each(false, true), each(false, true)]
   rates = ["rate body | 62", "rate paint | 62"]
-  scenarios.run(main, autostart: false, () => {
-    for at, is_rated in are_rated {
-      write_revision(at, if is_rated { rates[..] } else { [] })
-    }
-
-    outcome = run_command("s1 s2 s0")
-    is_mixed = are_rated.has(true) and are_rated.has(false)
-    expect outcome.exit_code == if is_mixed { 2 } else { 0 }
-    for at, is_rated in are_rated {
-      is_named = outcome.stderr.contains("only s{at} has rates")
-      neighbors = are_rated[max(at - 1, 0)..min(at + 2, 3)]
-      expect is_named == (is_rated and neighbors.has(false))
-    }
-  })
+  texts = List.filled_by(3, at => estimate_text(at, if are_rated[at] { rates[..] } else { [] }))
+  outcome = run_on([("s1", texts[1]), ("s2", texts[2]), ("s0", texts[0])])
+  is_mixed = are_rated.has(true) and are_rated.has(false)
+  expect outcome.exit_code == if is_mixed { 2 } else { 0 }
+  for at, is_rated in are_rated {
+    is_named = outcome.stderr.contains("only s{at} has rates")
+    neighbors = are_rated[max(at - 1, 0)..min(at + 2, 3)]
+    expect is_named == (is_rated and neighbors.has(false))
+  }
 }
 
-test "a deduction that's a cent short of its labor is rejected" with scenarios {
+test "a deduction that's a cent short of its labor is rejected" {
   file = """
     estimate CLM-20417
     supplement 0
@@ -456,12 +418,10 @@ test "a deduction that's a cent short of its labor is rejected" with scenarios {
 
     """
 
-  scenarios.run(main, autostart: false, () => {
-    expect run_on([("a", file)]) == CommandResult { exit_code: 1, stderr: expected }
-  })
+  expect run_on([("a", file)]) == CommandResult { exit_code: 1, stderr: expected }
 }
 
-test "with rates, the changes are split and the last revision is broken down" with scenarios {
+test "with rates, the changes are split and the last revision is broken down" {
   later = """
     estimate CLM-20417
     supplement 1
@@ -515,12 +475,10 @@ test "with rates, the changes are split and the last revision is broken down" wi
 
     """
 
-  scenarios.run(main, autostart: false, () => {
-    expect run_on([("s1", later), ("s0", earlier)]) == CommandResult { stdout: expected }
-  })
+  expect run_on([("s1", later), ("s0", earlier)]) == CommandResult { stdout: expected }
 }
 
-test "a single revision is broken down, with its labor rounded line by line" with scenarios {
+test "a single revision is broken down, with its labor rounded line by line" {
   file = """
     estimate A
     supplement 2
@@ -558,12 +516,10 @@ test "a single revision is broken down, with its labor rounded line by line" wit
 
     """
 
-  scenarios.run(main, autostart: false, () => {
-    expect run_on([("a", file)]) == CommandResult { stdout: expected }
-  })
+  expect run_on([("a", file)]) == CommandResult { stdout: expected }
 }
 
-test "new rates alone change no line, but do change the breakdown" with scenarios {
+test "new rates alone change no line, but do change the breakdown" {
   earlier = """
     estimate A
     supplement 0
@@ -609,12 +565,10 @@ test "new rates alone change no line, but do change the breakdown" with scenario
 
     """
 
-  scenarios.run(main, autostart: false, () => {
-    expect run_on([("a", earlier), ("b", later)]) == CommandResult { stdout: expected }
-  })
+  expect run_on([("a", earlier), ("b", later)]) == CommandResult { stdout: expected }
 }
 
-test "the breakdown follows the overall difference" with scenarios {
+test "the breakdown follows the overall difference" {
   first = """
     estimate A
     supplement 0
@@ -690,12 +644,10 @@ test "the breakdown follows the overall difference" with scenarios {
 
     """
 
-  scenarios.run(main, autostart: false, () => {
-    expect run_on([("a", first), ("b", second), ("c", third)]) == CommandResult { stdout: expected }
-  })
+  expect run_on([("a", first), ("b", second), ("c", third)]) == CommandResult { stdout: expected }
 }
 
-test "the most hours at the highest and lowest rates" with scenarios {
+test "the most hours at the highest and lowest rates" {
   earlier = """
     estimate A
     supplement 0
@@ -736,12 +688,10 @@ test "the most hours at the highest and lowest rates" with scenarios {
 
     """
 
-  scenarios.run(main, autostart: false, () => {
-    expect run_on([("a", earlier), ("b", later)]) == CommandResult { stdout: expected }
-  })
+  expect run_on([("a", earlier), ("b", later)]) == CommandResult { stdout: expected }
 }
 
-test "painting LT fender makes the left fender's deduction due" with scenarios {
+test "painting LT fender makes the left fender's deduction due" {
   expected = """
     s1: rejected: shared paint labor on hood + left fender is billed twice: 0.40 hours must be deducted
       s1:3: overlap hood + left fender | 0.4
@@ -751,24 +701,24 @@ test "painting LT fender makes the left fender's deduction due" with scenarios {
     """
 
   repair = "4 | left fender | repair | 2 | 124.00"
-  scenarios.run(main, autostart: false, () => {
-    write_revision(0, [overlap, hood, repair])
-    write_revision(1, [overlap, hood, repair, "5 | LT fender | paint | 2.2 | 136.40"])
-    expect run_command("s0 s1") == CommandResult { exit_code: 1, stderr: expected }
-  })
+  s0 = estimate_text(0, [overlap, hood, repair])
+  s1 = estimate_text(1, [overlap, hood, repair, "5 | LT fender | paint | 2.2 | 136.40"])
+  expect run_on([("s0", s0), ("s1", s1)]) == CommandResult { exit_code: 1, stderr: expected }
 }
 
-test "respacing a side doesn't get out of a deduction" with scenarios {
+test "respacing a side doesn't get out of a deduction" {
   declared = each("left fender", "LT fender", "LH_fender")
   painted = each("leftfender", "LH fen der", "LT-Fender")
-  scenarios.run(main, autostart: false, () => {
-    write_revision(0, ["overlap hood + {declared} | 0.4", hood, "2 | {painted} | paint | 2 | 124"])
-    expect run_command("s0") is CommandResult { exit_code: 1, stdout: "", stderr, .. }
-      and stderr.contains("billed twice")
-  })
+  s0 = estimate_text(0, [
+    "overlap hood + {declared} | 0.4",
+    hood,
+    "2 | {painted} | paint | 2 | 124",
+  ])
+  expect run_on([("s0", s0)]) is CommandResult { exit_code: 1, stdout: "", stderr, .. }
+    and stderr.contains("billed twice")
 }
 
-test "a shortened side that isn't a whole word is another panel, and is listed" with scenarios {
+test "a shortened side that isn't a whole word is another panel, and is listed" {
   (declared, painted, unpainted) = each(
     ("left fender", "LTfender", "left fender"),
     ("LT fender", "L H fender", "left fender"),
@@ -776,14 +726,16 @@ test "a shortened side that isn't a whole word is another panel, and is listed" 
     ("LHfender", "LT-Fender", "lhfender"),
   )
 
-  scenarios.run(main, autostart: false, () => {
-    write_revision(0, ["overlap hood + {declared} | 0.4", hood, "2 | {painted} | paint | 2 | 124"])
-    expect run_command("s0") is CommandResult { exit_code: 0, stdout, stderr: "", .. }
-      and stdout.ends_with("  hood + {unpainted}, 0.40 hours: no paint line for {unpainted}.\n")
-  })
+  s0 = estimate_text(0, [
+    "overlap hood + {declared} | 0.4",
+    hood,
+    "2 | {painted} | paint | 2 | 124",
+  ])
+  expect run_on([("s0", s0)]) is CommandResult { exit_code: 0, stdout, stderr: "", .. }
+    and stdout.ends_with("  hood + {unpainted}, 0.40 hours: no paint line for {unpainted}.\n")
 }
 
-test "shortening a side is no change to a line, a deduction or an overlap" with scenarios {
+test "shortening a side is no change to a line, a deduction or an overlap" {
   earlier = """
     estimate CLM-9
     supplement 0
@@ -818,12 +770,10 @@ test "shortening a side is no change to a line, a deduction or an overlap" with 
 
     """
 
-  scenarios.run(main, autostart: false, () => {
-    expect run_on([("a", earlier), ("b", later)]) == CommandResult { stdout: expected }
-  })
+  expect run_on([("a", earlier), ("b", later)]) == CommandResult { stdout: expected }
 }
 
-test "changes are shown and ordered with their sides spelled out" with scenarios {
+test "changes are shown and ordered with their sides spelled out" {
   earlier = """
     estimate CLM-9
     supplement 0
@@ -861,12 +811,10 @@ test "changes are shown and ordered with their sides spelled out" with scenarios
 
     """
 
-  scenarios.run(main, autostart: false, () => {
-    expect run_on([("a", earlier), ("b", later)]) == CommandResult { stdout: expected }
-  })
+  expect run_on([("a", earlier), ("b", later)]) == CommandResult { stdout: expected }
 }
 
-test "a rejection spells out the sides, and quotes the lines as they're written" with scenarios {
+test "a rejection spells out the sides, and quotes the lines as they're written" {
   file = """
     estimate CLM-9
     supplement 0
@@ -883,12 +831,10 @@ test "a rejection spells out the sides, and quotes the lines as they're written"
 
     """
 
-  scenarios.run(main, autostart: false, () => {
-    expect run_on([("a", file)]) == CommandResult { exit_code: 1, stderr: expected }
-  })
+  expect run_on([("a", file)]) == CommandResult { exit_code: 1, stderr: expected }
 }
 
-test "with rates, a shortened side is deducted, and is spelled out in the list" with scenarios {
+test "with rates, a shortened side is deducted, and is spelled out in the list" {
   file = """
     estimate CLM-9
     supplement 0
@@ -917,12 +863,10 @@ test "with rates, a shortened side is deducted, and is spelled out in the list" 
 
     """
 
-  scenarios.run(main, autostart: false, () => {
-    expect run_on([("a", file)]) == CommandResult { stdout: expected }
-  })
+  expect run_on([("a", file)]) == CommandResult { stdout: expected }
 }
 
-test "an overlap can't be deducted again by shortening its side" with scenarios {
+test "an overlap can't be deducted again by shortening its side" {
   file = """
     estimate CLM-9
     supplement 0
@@ -943,12 +887,10 @@ test "an overlap can't be deducted again by shortening its side" with scenarios 
 
     """
 
-  scenarios.run(main, autostart: false, () => {
-    expect run_on([("a", file)]) == CommandResult { exit_code: 1, stderr: expected }
-  })
+  expect run_on([("a", file)]) == CommandResult { exit_code: 1, stderr: expected }
 }
 
-test "a panel can't overlap itself by shortening its side" with scenarios {
+test "a panel can't overlap itself by shortening its side" {
   file = """
     estimate CLM-9
     supplement 0
@@ -962,12 +904,10 @@ test "a panel can't overlap itself by shortening its side" with scenarios {
 
     """
 
-  scenarios.run(main, autostart: false, () => {
-    expect run_on([("a", file)]) == CommandResult { exit_code: 2, stderr: expected }
-  })
+  expect run_on([("a", file)]) == CommandResult { exit_code: 2, stderr: expected }
 }
 
-test "no other abbreviation is read, and a left panel isn't a right one" with scenarios {
+test "no other abbreviation is read, and a left panel isn't a right one" {
   earlier = """
     estimate CLM-9
     supplement 0
@@ -1006,12 +946,10 @@ test "no other abbreviation is read, and a left panel isn't a right one" with sc
 
     """
 
-  scenarios.run(main, autostart: false, () => {
-    expect run_on([("a", earlier), ("b", later)]) == CommandResult { stdout: expected }
-  })
+  expect run_on([("a", earlier), ("b", later)]) == CommandResult { stdout: expected }
 }
 
-test "R trim isn't the right rim, and LTfender isn't the left fender" with scenarios {
+test "R trim isn't the right rim, and LTfender isn't the left fender" {
   s0 = """
     estimate CLM-31
     supplement 0
@@ -1036,12 +974,10 @@ test "R trim isn't the right rim, and LTfender isn't the left fender" with scena
 
     """
 
-  scenarios.run(main, autostart: false, () => {
-    expect run_on([("s0", s0)]) == CommandResult { stdout: expected }
-  })
+  expect run_on([("s0", s0)]) == CommandResult { stdout: expected }
 }
 
-test "parts whose names only start like a shortened side are told apart" with scenarios {
+test "parts whose names only start like a shortened side are told apart" {
   s0 = """
     estimate CLM-31
     supplement 0
@@ -1081,12 +1017,10 @@ test "parts whose names only start like a shortened side are told apart" with sc
 
     """
 
-  scenarios.run(main, autostart: false, () => {
-    expect run_on([("s0", s0), ("s1", s1)]) == CommandResult { stdout: expected }
-  })
+  expect run_on([("s0", s0), ("s1", s1)]) == CommandResult { stdout: expected }
 }
 
-test "a line that's numbered #2 is refused, and not skipped" with scenarios {
+test "a line that's numbered #2 is refused, and not skipped" {
   s0 = """
     estimate CLM-31
     supplement 0
@@ -1106,13 +1040,10 @@ test "a line that's numbered #2 is refused, and not skipped" with scenarios {
 
     """
 
-  scenarios.run(main, autostart: false, () => {
-    expect run_on([("s0", s0), ("s1", s1)]) == CommandResult { exit_code: 2, stderr: expected }
-  })
+  expect run_on([("s0", s0), ("s1", s1)]) == CommandResult { exit_code: 2, stderr: expected }
 }
 
-test "an overlap that's dropped and declared again smaller is noted with both figures"
-    with scenarios {
+test "an overlap that's dropped and declared again smaller is noted with both figures" {
   s0 = """
     estimate CLM-31
     supplement 0
@@ -1166,12 +1097,10 @@ test "an overlap that's dropped and declared again smaller is noted with both fi
 
     """
 
-  scenarios.run(main, autostart: false, () => {
-    expect run_on([("s0", s0), ("s1", s1), ("s2", s2)]) == CommandResult { stdout: expected }
-  })
+  expect run_on([("s0", s0), ("s1", s1), ("s2", s2)]) == CommandResult { stdout: expected }
 }
 
-test "an overlap that's declared again is compared with its latest declaration" with scenarios {
+test "an overlap that's declared again is compared with its latest declaration" {
   s0 = """
     estimate CLM-31
     supplement 0
@@ -1262,13 +1191,11 @@ test "an overlap that's declared again is compared with its latest declaration" 
 
     """
 
-  scenarios.run(main, autostart: false, () => {
-    expect run_on([("s0", s0), ("s1", s1), ("s2", s2), ("s4", s4)])
-      == CommandResult { stdout: expected }
-  })
+  expect run_on([("s0", s0), ("s1", s1), ("s2", s2), ("s4", s4)])
+    == CommandResult { stdout: expected }
 }
 
-test "a fraction is shown apart from the digit before it" with scenarios {
+test "a fraction is shown apart from the digit before it" {
   s0 = """
     estimate CLM-31
     supplement 0
@@ -1307,25 +1234,21 @@ test "a fraction is shown apart from the digit before it" with scenarios {
 
     """
 
-  scenarios.run(main, autostart: false, () => {
-    expect run_on([("s0", s0), ("s1", s1)]) == CommandResult { stdout: expected }
-  })
+  expect run_on([("s0", s0), ("s1", s1)]) == CommandResult { stdout: expected }
 }
 
-test "a message sets a fraction apart too, and quotes its line as it's written" with scenarios {
+test "a message sets a fraction apart too, and quotes its line as it's written" {
   expected = """
     s0: rejected: the overlap 1 1/2" stripe + hood is deducted, but isn't declared
       s0:3: 1 | hood + 1\u{bd}" stripe | deduct | -0.1 | -6.20
 
     """
 
-  scenarios.run(main, autostart: false, () => {
-    write_revision(0, ["1 | hood + 1\u{bd}\" stripe | deduct | -0.1 | -6.20"])
-    expect run_command("s0") == CommandResult { exit_code: 1, stderr: expected }
-  })
+  s0 = estimate_text(0, ["1 | hood + 1\u{bd}\" stripe | deduct | -0.1 | -6.20"])
+  expect run_on([("s0", s0)]) == CommandResult { exit_code: 1, stderr: expected }
 }
 
-test "files are compared however their name's dashes and spaces are styled" with scenarios {
+test "files are compared however their name's dashes and spaces are styled" {
   s0 = """
     estimate CLM-7 Ford
     supplement 0
@@ -1371,12 +1294,10 @@ test "files are compared however their name's dashes and spaces are styled" with
 
     """
 
-  scenarios.run(main, autostart: false, () => {
-    expect run_on([("s0", s0), ("s1", s1), ("s2", s2)]) == CommandResult { stdout: expected }
-  })
+  expect run_on([("s0", s0), ("s1", s1), ("s2", s2)]) == CommandResult { stdout: expected }
 }
 
-test "names that only have the same digits are different estimates" with scenarios {
+test "names that only have the same digits are different estimates" {
   s0 = """
     estimate CLM 1-23
     supplement 0
@@ -1394,7 +1315,5 @@ test "names that only have the same digits are different estimates" with scenari
 
     """
 
-  scenarios.run(main, autostart: false, () => {
-    expect run_on([("s0", s0), ("s1", s1)]) == CommandResult { exit_code: 2, stderr: expected }
-  })
+  expect run_on([("s0", s0), ("s1", s1)]) == CommandResult { exit_code: 2, stderr: expected }
 }
