@@ -1,6 +1,8 @@
-// These tests run the real main on a simulated machine.
+// Runs the real main on a simulated machine. This file tests the command line and the output, and
+// end_to_end/ has a file for each of the other subjects.
 import shlex
 import server/scenarios { CommandResult, run_command, start_command, write_file }
+import ./end_to_end/samples { deduction, fender, hood, original, overlap, supplement_1 }
 import ./helpers { estimate_text }
 
 with scenarios
@@ -20,18 +22,6 @@ pub fn run_on(files: [(Str, [u8])]) -> CommandResult {
   with_files(files, () => { outcome = run_command(arguments) })
   outcome
 }
-
-const original: [u8] = embed "../examples/original.txt"
-const supplement_1: [u8] = embed "../examples/supplement-1.txt"
-const supplement_2: [u8] = embed "../examples/supplement-2.txt"
-
-const rejection = """
-  s2: rejected: shared paint labor on hood + left fender is billed twice: 0.40 hours must be deducted
-    s2:5: overlap left fender + hood | 0.4
-    s2:8: 2 | hood         | paint   | 2.8 | 173.60
-    s2:9: 3 | left fender  | paint   | 2.2 | 136.40
-
-  """
 
 test "revisions are compared in order of their numbers" {
   expected = """
@@ -64,43 +54,6 @@ test "supplement 10 comes after supplement 9" {
     .starts_with("Estimate A\n\nFrom supplement 9 to supplement 10\n")
 }
 
-test "a revision that bills twice is rejected wherever it's given" {
-  s0 = ("s0", original)
-  s1 = ("s1", supplement_1)
-  s2 = ("s2", supplement_2)
-  for outcome in [run_on([s2]), run_on([s0, s1, s2]), run_on([s2, s0])] {
-    expect outcome == CommandResult { exit_code: 1, stderr: rejection }
-  }
-}
-
-test "the problems of every file are shown" {
-  bad = "estimate CLM-20417\nsupplement 3\nhello"
-  expect run_on([("s2", supplement_2), ("s0", original), ("bad", bad)]) == CommandResult {
-    exit_code: 2,
-    stderr: "{rejection}bad: expected estimate, supplement, rate, overlap or a numbered line\n  bad:3: hello\n",
-  }
-}
-
-test "no message is left out, however many there are" {
-  expect run_on(List.filled(30, ("s2", supplement_2)))
-    == CommandResult { exit_code: 1, stderr: rejection.repeat(30) }
-}
-
-test "a file's name can't start a line of its own in a message" {
-  expect run_on([("s0", original), ("a\nb", original)]).stderr
-    == "s0 and a\u{fffd}b are both supplement 0\n"
-}
-
-test "files that don't belong together are refused" {
-  expect run_on([("s0", original), ("other", "estimate CLM-9\nsupplement 1")]) == CommandResult {
-    exit_code: 2,
-    stderr: "s0 and other are different estimates: CLM-20417 and CLM-9\n",
-  }
-
-  expect run_on([("s1", supplement_1), ("s0", original), ("s1", supplement_1)])
-    == CommandResult { exit_code: 2, stderr: "s1 and s1 are both supplement 1\n" }
-}
-
 test "files that can't be read, and wrong arguments" {
   with_files([("s0", original), ("binary", [u8(0xff)])], () => {
     expect run_command("s0 x")
@@ -118,11 +71,6 @@ test "a report that can't be written isn't a success" {
     expect process.wait_for_exit(1m) == 3
   })
 }
-
-const overlap = "overlap hood + left fender | 0.4"
-const hood = "1 | hood | paint | 2.8 | 173.60"
-const fender = "2 | left fender | paint | 2.2 | 136.40"
-const deduction = "3 | left fender + hood | deduct | -0.4 | -24.80"
 
 test "dropping an overlap gets no warning if one of its panels is only blended" {
   expected = """
@@ -206,12 +154,6 @@ test "an overlap is listed if one of its panels is only blended" {
 
   s3 = estimate_text(3, [overlap, "1 | hood | blend | 1.4 | 86.80", fender])
   expect run_on([("s3", s3)]) == CommandResult { stdout: expected }
-}
-
-test "a rejected run has no list" {
-  s0 = estimate_text(0, [overlap, "overlap hood + roof | 0.2", hood, fender])
-  expect run_on([("s0", s0)]) is CommandResult { exit_code: 1, stdout: "", stderr, .. }
-    and stderr.contains("billed twice")
 }
 
 test "an overlap that's dropped before its second panel is painted is listed" {
@@ -344,81 +286,6 @@ test "an overlap that's dropped, and then declared again and deducted, isn't lis
   s1 = estimate_text(1, [hood, fender])
   s2 = estimate_text(2, [overlap, hood, fender, deduction])
   expect run_on([("s0", s0), ("s1", s1), ("s2", s2)]) == CommandResult { stdout: expected }
-}
-
-test "a file with only one of the rates is malformed" {
-  s0 = estimate_text(0, ["rate body | 62.00", "1 | hood | repair | 1.0 | 62.00"])
-  expect run_on([("s0", s0)]) == CommandResult {
-    exit_code: 2,
-    stderr: "s0: expected exactly one line of the form: rate paint | PRICE\n",
-  }
-}
-
-test "files don't belong together if only some have rates" {
-  rated = """
-    estimate A
-    supplement 0
-    rate body | 62
-    rate paint | 62
-    overlap hood + roof | 0.4
-    1 | hood | paint | 2.0 | 124.00
-    2 | roof | paint | 3.0 | 186.00
-    3 | hood + roof | deduct | -0.4 | -24.80
-    """
-
-  unrated = """
-    estimate A
-    supplement 1
-    overlap hood + roof | 0.4
-    1 | hood | paint | 2.0 | 124.00
-    2 | roof | paint | 3.0 | 186.00
-    3 | hood + roof | deduct | -0.4 | -0.01
-    """
-
-  expect run_on([("a", rated), ("b", unrated)])
-    == CommandResult { exit_code: 2, stderr: "a and b don't belong together: only a has rates\n" }
-
-  expect run_on([("a", rated), ("b", "estimate A\nsupplement 0")]).stderr
-    == "a and b are both supplement 0\na and b don't belong together: only a has rates\n"
-}
-
-test "wherever the files with rates come, it has to be all of them or none" {
-  are_rated = [each(false, true), each(false, true), each(false, true)]
-  rates = ["rate body | 62", "rate paint | 62"]
-  texts = List.filled_by(3, at => estimate_text(at, if are_rated[at] { rates[..] } else { [] }))
-  outcome = run_on([("s1", texts[1]), ("s2", texts[2]), ("s0", texts[0])])
-  is_mixed = are_rated.has(true) and are_rated.has(false)
-  expect outcome.exit_code == if is_mixed { 2 } else { 0 }
-  for at, is_rated in are_rated {
-    is_named = outcome.stderr.contains("only s{at} has rates")
-    neighbors = are_rated[max(at - 1, 0)..min(at + 2, 3)]
-    expect is_named == (is_rated and neighbors.has(false))
-  }
-}
-
-test "a deduction that's a cent short of its labor is rejected" {
-  file = """
-    estimate CLM-20417
-    supplement 0
-    rate body | 40
-    rate paint | 58.50
-    overlap hood + roof | 0.25
-    1 | hood | paint | 2.0 | 117.00
-    2 | roof | paint | 3.0 | 175.50
-    3 | roof + hood | deduct | -0.25 | -14.62
-    """
-
-  expected = """
-    a: rejected: shared paint labor on hood + roof is billed twice: the deduction must take at least 14.63 off the price
-      a:4: rate paint | 58.50
-      a:5: overlap hood + roof | 0.25
-      a:6: 1 | hood | paint | 2.0 | 117.00
-      a:7: 2 | roof | paint | 3.0 | 175.50
-      a:8: 3 | roof + hood | deduct | -0.25 | -14.62
-
-    """
-
-  expect run_on([("a", file)]) == CommandResult { exit_code: 1, stderr: expected }
 }
 
 test "with rates, the changes are split and the last revision is broken down" {
@@ -1020,29 +887,6 @@ test "parts whose names only start like a shortened side are told apart" {
   expect run_on([("s0", s0), ("s1", s1)]) == CommandResult { stdout: expected }
 }
 
-test "a line that's numbered #2 is refused, and not skipped" {
-  s0 = """
-    estimate CLM-31
-    supplement 0
-    1 | hood | paint | 2.8 | 173.60
-    """
-
-  s1 = """
-    estimate CLM-31
-    supplement 1
-    1 | hood | paint | 2.8 | 173.60
-    #2 | hazardous waste | sublet | 0 | 45.00
-    """
-
-  expected = """
-    s1: the line could be a numbered line or a comment: remove the #, or put a space after it for a comment
-      s1:4: #2 | hazardous waste | sublet | 0 | 45.00
-
-    """
-
-  expect run_on([("s0", s0), ("s1", s1)]) == CommandResult { exit_code: 2, stderr: expected }
-}
-
 test "an overlap that's dropped and declared again smaller is noted with both figures" {
   s0 = """
     estimate CLM-31
@@ -1246,74 +1090,4 @@ test "a message sets a fraction apart too, and quotes its line as it's written" 
 
   s0 = estimate_text(0, ["1 | hood + 1\u{bd}\" stripe | deduct | -0.1 | -6.20"])
   expect run_on([("s0", s0)]) == CommandResult { exit_code: 1, stderr: expected }
-}
-
-test "files are compared however their name's dashes and spaces are styled" {
-  s0 = """
-    estimate CLM-7 Ford
-    supplement 0
-    1 | hood | paint | 2.8 | 173.60
-    """
-
-  s1 = """
-    estimate clm\u{2013}7\u{a0}Ford
-    supplement 1
-    1 | hood | paint | 2.8 | 173.60
-    # 2 | hazardous waste | sublet | 0 | 45.00
-    """
-
-  s2 = """
-    estimate CLM-\u{200b}7  Ford
-    supplement 2
-    1 | hood | paint | 2.8 | 173.60
-    #2 was declined
-    """
-
-  expected = """
-    Estimate CLM-7 Ford
-
-    From the original to supplement 1
-
-    No lines changed.
-
-                           Hours   Price
-    Total of the original   2.80  173.60
-    Net change              0.00    0.00
-    Total of supplement 1   2.80  173.60
-
-    From supplement 1 to supplement 2
-
-    No lines changed.
-
-                           Hours   Price
-    Total of supplement 1   2.80  173.60
-    Net change              0.00    0.00
-    Total of supplement 2   2.80  173.60
-
-    Overall, from the original to supplement 2: 0.00 hours, 0.00
-
-    """
-
-  expect run_on([("s0", s0), ("s1", s1), ("s2", s2)]) == CommandResult { stdout: expected }
-}
-
-test "names that only have the same digits are different estimates" {
-  s0 = """
-    estimate CLM 1-23
-    supplement 0
-    1 | hood | paint | 2.8 | 173.60
-    """
-
-  s1 = """
-    estimate CLM 12-3
-    supplement 1
-    1 | hood | paint | 2.8 | 173.60
-    """
-
-  expected = """
-    s0 and s1 are different estimates: CLM 1-23 and CLM 12-3
-
-    """
-
-  expect run_on([("s0", s0), ("s1", s1)]) == CommandResult { exit_code: 2, stderr: expected }
 }
