@@ -2,7 +2,7 @@
 // end_to_end/ has a file for each of the other subjects.
 import shlex
 import server/scenarios { CommandResult, run_command, start_command, write_file }
-import ./end_to_end/samples { deduction, fender, hood, original, overlap, supplement_1 }
+import ./end_to_end/samples { hood, original, overlap, supplement_1 }
 import ./helpers { estimate_text }
 
 with scenarios
@@ -70,222 +70,6 @@ test "a report that can't be written isn't a success" {
     process.close_output()
     expect process.wait_for_exit(1m) == 3
   })
-}
-
-test "dropping an overlap gets no warning if one of its panels is only blended" {
-  expected = """
-    Estimate A
-
-    From the original to supplement 1
-
-    Change   Panel               Operation  Hours    Price
-    removed  hood + left fender  deduct     +0.40   +24.80
-    added    left fender         blend      +1.10   +68.20
-    removed  left fender         paint      -2.20  -136.40
-
-    The overlap hood + left fender is no longer declared.
-
-                           Hours   Price
-    Total of the original   4.60  285.20
-    Net change             -0.70  -43.40
-    Total of supplement 1   3.90  241.80
-
-    """
-
-  s0 = estimate_text(0, [overlap, hood, fender, deduction])
-  s1 = estimate_text(1, [hood, "2 | left fender | blend | 1.1 | 68.20"])
-  expect run_on([("s0", s0), ("s1", s1)]) == CommandResult { stdout: expected }
-}
-
-test "an overlap whose declaration is misspelled is listed" {
-  expected = """
-    Estimate A
-
-    Accepted the original: 5.00 hours, 310.00
-
-    Overlaps not deducted in the original:
-      hoood + left fender, 0.40 hours: no paint line for hoood.
-
-    """
-
-  s0 = estimate_text(0, ["overlap hoood + left fender | 0.4", hood, fender])
-  expect run_on([("s0", s0)]) == CommandResult { stdout: expected }
-}
-
-test "an overlap whose paint line names the panel another way is listed" {
-  expected = """
-    Estimate A
-
-    From the original to supplement 1
-
-    Change  Panel     Operation  Hours    Price
-    added   l fender  paint      +2.20  +136.40
-
-                           Hours    Price
-    Total of the original   4.80   297.60
-    Net change             +2.20  +136.40
-    Total of supplement 1   7.00   434.00
-
-    Overlaps not deducted in supplement 1:
-      hood + left fender, 0.40 hours: no paint line for left fender.
-
-    """
-
-  s0 = estimate_text(0, [overlap, hood, "4 | left fender | repair | 2 | 124.00"])
-  s1 = estimate_text(1, [
-    overlap,
-    hood,
-    "4 | left fender | repair | 2 | 124.00",
-    "5 | L fender | paint | 2.2 | 136.40",
-  ])
-  expect run_on([("s0", s0), ("s1", s1)]) == CommandResult { stdout: expected }
-}
-
-test "an overlap is listed if one of its panels is only blended" {
-  expected = """
-    Estimate A
-
-    Accepted supplement 3: 3.60 hours, 223.20
-
-    Overlaps not deducted in supplement 3:
-      hood + left fender, 0.40 hours: no paint line for hood.
-
-    """
-
-  s3 = estimate_text(3, [overlap, "1 | hood | blend | 1.4 | 86.80", fender])
-  expect run_on([("s3", s3)]) == CommandResult { stdout: expected }
-}
-
-test "an overlap that's dropped before its second panel is painted is listed" {
-  expected = """
-    Estimate A
-
-    From the original to supplement 1
-
-    No lines changed.
-
-    The overlap hood + left fender is no longer declared.
-
-                           Hours   Price
-    Total of the original   2.80  173.60
-    Net change              0.00    0.00
-    Total of supplement 1   2.80  173.60
-
-    From supplement 1 to supplement 2
-
-    Change  Panel        Operation  Hours    Price
-    added   left fender  paint      +2.20  +136.40
-
-                           Hours    Price
-    Total of supplement 1   2.80   173.60
-    Net change             +2.20  +136.40
-    Total of supplement 2   5.00   310.00
-
-    Overall, from the original to supplement 2: +2.20 hours, +136.40
-
-    Overlaps not deducted in supplement 2:
-      hood + left fender, 0.40 hours: BOTH PANELS ARE PAINTED, but it was last declared in the original.
-
-    """
-
-  s0 = estimate_text(0, [overlap, hood])
-  s1 = estimate_text(1, [hood])
-  s2 = estimate_text(2, [hood, fender])
-  expect run_on([("s2", s2), ("s0", s0), ("s1", s1)]) == CommandResult { stdout: expected }
-}
-
-test "the list has each pair once, in order, with its latest declaration" {
-  expected = """
-    Estimate A
-
-    From the original to supplement 1
-
-    No lines changed.
-
-    The overlap hood + leftfender is now 0.30 hours, and was 0.40.
-
-                           Hours   Price
-    Total of the original   2.80  173.60
-    Net change              0.00    0.00
-    Total of supplement 1   2.80  173.60
-
-    From supplement 1 to supplement 4
-
-    Change  Panel                Operation  Hours    Price
-    added   hood + right fender  deduct     -0.40   -24.80
-    added   left fender          paint      +2.20  +136.40
-    added   right fender         paint      +2.20  +136.40
-
-    The overlap hood + leftfender is no longer declared, THOUGH BOTH PANELS ARE PAINTED.
-    The overlap hood + right fender is now declared, at 0.40 hours.
-    The overlap hood + roof is now declared, at 0.20 hours.
-    The overlap roof + trunk is now declared, at 0.30 hours.
-
-                           Hours    Price
-    Total of supplement 1   2.80   173.60
-    Net change             +4.00  +248.00
-    Total of supplement 4   6.80   421.60
-
-    Overall, from the original to supplement 4: +4.00 hours, +248.00
-
-    Overlaps not deducted in supplement 4:
-      hood + left fender, 0.30 hours: BOTH PANELS ARE PAINTED, but it was last declared in supplement 1.
-      hood + roof, 0.20 hours: no paint line for roof.
-      roof + trunk, 0.30 hours: no paint line for roof or trunk.
-
-    """
-
-  s0 = estimate_text(0, [overlap, hood])
-  s1 = estimate_text(1, ["overlap LeftFender + Hood | 0.3", hood])
-  s4 = estimate_text(4, [
-    "overlap trunk + roof | 0.3",
-    "overlap roof + hood | 0.2",
-    "overlap Hood + Roof | 0.20",
-    "overlap right fender + hood | 0.4",
-    hood,
-    fender,
-    "3 | right fender | paint | 2.2 | 136.40",
-    "4 | hood + right fender | deduct | -0.4 | -24.80",
-  ])
-  expect run_on([("s0", s0), ("s1", s1), ("s4", s4)]) == CommandResult { stdout: expected }
-}
-
-test "an overlap that's dropped, and then declared again and deducted, isn't listed" {
-  expected = """
-    Estimate A
-
-    From the original to supplement 1
-
-    Change  Panel        Operation  Hours    Price
-    added   left fender  paint      +2.20  +136.40
-
-    The overlap hood + left fender is no longer declared, THOUGH BOTH PANELS ARE PAINTED.
-
-                           Hours    Price
-    Total of the original   2.80   173.60
-    Net change             +2.20  +136.40
-    Total of supplement 1   5.00   310.00
-
-    From supplement 1 to supplement 2
-
-    Change  Panel               Operation  Hours   Price
-    added   hood + left fender  deduct     -0.40  -24.80
-
-    The overlap hood + left fender is now declared, at 0.40 hours.
-
-                           Hours   Price
-    Total of supplement 1   5.00  310.00
-    Net change             -0.40  -24.80
-    Total of supplement 2   4.60  285.20
-
-    Overall, from the original to supplement 2: +1.80 hours, +111.60
-
-    """
-
-  s0 = estimate_text(0, [overlap, hood])
-  s1 = estimate_text(1, [hood, fender])
-  s2 = estimate_text(2, [overlap, hood, fender, deduction])
-  expect run_on([("s0", s0), ("s1", s1), ("s2", s2)]) == CommandResult { stdout: expected }
 }
 
 test "with rates, the changes are split and the last revision is broken down" {
@@ -885,158 +669,6 @@ test "parts whose names only start like a shortened side are told apart" {
     """
 
   expect run_on([("s0", s0), ("s1", s1)]) == CommandResult { stdout: expected }
-}
-
-test "an overlap that's dropped and declared again smaller is noted with both figures" {
-  s0 = """
-    estimate CLM-31
-    supplement 0
-    overlap hood + left fender | 0.4
-    1 | hood | paint | 2.8 | 173.60
-    """
-
-  s1 = """
-    estimate CLM-31
-    supplement 1
-    1 | hood | paint | 2.8 | 173.60
-    """
-
-  s2 = """
-    estimate CLM-31
-    supplement 2
-    overlap LT fender + hood | 0.01
-    1 | hood | paint | 2.8 | 173.60
-    2 | left fender | paint | 2.2 | 136.40
-    3 | hood + left fender | deduct | -0.01 | -0.62
-    """
-
-  expected = """
-    Estimate CLM-31
-
-    From the original to supplement 1
-
-    No lines changed.
-
-    The overlap hood + left fender is no longer declared.
-
-                           Hours   Price
-    Total of the original   2.80  173.60
-    Net change              0.00    0.00
-    Total of supplement 1   2.80  173.60
-
-    From supplement 1 to supplement 2
-
-    Change  Panel               Operation  Hours    Price
-    added   hood + left fender  deduct     -0.01    -0.62
-    added   left fender         paint      +2.20  +136.40
-
-    The overlap hood + left fender is now declared, at 0.01 hours, and was 0.40 in the original.
-
-                           Hours    Price
-    Total of supplement 1   2.80   173.60
-    Net change             +2.19  +135.78
-    Total of supplement 2   4.99   309.38
-
-    Overall, from the original to supplement 2: +2.19 hours, +135.78
-
-    """
-
-  expect run_on([("s0", s0), ("s1", s1), ("s2", s2)]) == CommandResult { stdout: expected }
-}
-
-test "an overlap that's declared again is compared with its latest declaration" {
-  s0 = """
-    estimate CLM-31
-    supplement 0
-    rate body | 62.00
-    rate paint | 62.00
-    overlap hood + left fender | 0.5
-    overlap roof + trunk | 0.2
-    1 | hood | paint | 2.8 | 173.60
-    """
-
-  s1 = """
-    estimate CLM-31
-    supplement 1
-    rate body | 62.00
-    rate paint | 62.00
-    overlap hood + left fender | 0.4
-    overlap roof + trunk | 0.3
-    1 | hood | paint | 2.8 | 173.60
-    """
-
-  s2 = """
-    estimate CLM-31
-    supplement 2
-    rate body | 62.00
-    rate paint | 62.00
-    1 | hood | paint | 2.8 | 173.60
-    """
-
-  s4 = """
-    estimate CLM-31
-    supplement 4
-    rate body | 62.00
-    rate paint | 62.00
-    overlap hood + left fender | 0.4
-    overlap trunk + roof | 0.2
-    1 | hood | paint | 2.8 | 173.60
-    """
-
-  expected = """
-    Estimate CLM-31
-
-    From the original to supplement 1
-
-    No lines changed.
-
-    The overlap hood + left fender is now 0.40 hours, and was 0.50.
-    The overlap roof + trunk is now 0.30 hours, and was 0.20.
-
-                           Hours   Price  Work  Rate  Parts
-    Total of the original   2.80  173.60
-    Net change              0.00    0.00  0.00  0.00   0.00
-    Total of supplement 1   2.80  173.60
-
-    From supplement 1 to supplement 2
-
-    No lines changed.
-
-    The overlap hood + left fender is no longer declared.
-    The overlap roof + trunk is no longer declared.
-
-                           Hours   Price  Work  Rate  Parts
-    Total of supplement 1   2.80  173.60
-    Net change              0.00    0.00  0.00  0.00   0.00
-    Total of supplement 2   2.80  173.60
-
-    From supplement 2 to supplement 4
-
-    No lines changed.
-
-    The overlap hood + left fender is now declared, at 0.40 hours.
-    The overlap roof + trunk is now declared, at 0.20 hours, and was 0.30 in supplement 1.
-
-                           Hours   Price  Work  Rate  Parts
-    Total of supplement 2   2.80  173.60
-    Net change              0.00    0.00  0.00  0.00   0.00
-    Total of supplement 4   2.80  173.60
-
-    Overall, from the original to supplement 4: 0.00 hours, 0.00
-
-    In supplement 4  Hours   Rate   Price
-    Body labor        0.00  62.00    0.00
-    Paint labor       2.80  62.00  173.60
-    Parts                            0.00
-
-    Overlaps not deducted in supplement 4:
-      hood + left fender, 0.40 hours: no paint line for left fender.
-      roof + trunk, 0.20 hours: no paint line for roof or trunk.
-
-    """
-
-  expect run_on([("s0", s0), ("s1", s1), ("s2", s2), ("s4", s4)])
-    == CommandResult { stdout: expected }
 }
 
 test "a fraction is shown apart from the digit before it" {
