@@ -1,4 +1,4 @@
-// What's said about a file that's malformed, or that breaks the overlap rules.
+// How files that are malformed or rejected are reported. deductions.tests has the overlap rules.
 import server/scenarios { CommandResult }
 import ../helpers { estimate_text }
 import ../main { run_on }
@@ -54,31 +54,6 @@ test "a revision that bills twice is rejected wherever it's given" {
   }
 }
 
-test "a deduction that's a cent short of its labor is rejected" {
-  file = """
-    estimate CLM-20417
-    supplement 0
-    rate body | 40
-    rate paint | 58.50
-    overlap hood + roof | 0.25
-    1 | hood | paint | 2.0 | 117.00
-    2 | roof | paint | 3.0 | 175.50
-    3 | roof + hood | deduct | -0.25 | -14.62
-    """
-
-  expected = """
-    a: rejected: shared paint labor on hood + roof is billed twice: the deduction must take at least 14.63 off the price
-      a:4: rate paint | 58.50
-      a:5: overlap hood + roof | 0.25
-      a:6: 1 | hood | paint | 2.0 | 117.00
-      a:7: 2 | roof | paint | 3.0 | 175.50
-      a:8: 3 | roof + hood | deduct | -0.25 | -14.62
-
-    """
-
-  expect run_on([("a", file)]) == CommandResult { exit_code: 1, stderr: expected }
-}
-
 test "a rejected run has no list" {
   s0 = estimate_text(0, [overlap, "overlap hood + roof | 0.2", hood, fender])
   expect run_on([("s0", s0)]) is CommandResult { exit_code: 1, stdout: "", stderr, .. }
@@ -101,4 +76,32 @@ test "no message is left out, however many there are" {
 test "a file's name can't start a line of its own in a message" {
   expect run_on([("s0", original), ("a\nb", original)]).stderr
     == "s0 and a\u{fffd}b are both supplement 0\n"
+}
+
+test "a third decimal place is malformed, and that outranks another file's rejection" {
+  s0 = """
+    estimate CLM-44
+    supplement 0
+    overlap hood + roof | 0.4
+    1 | hood | paint | 2 | 124.00
+    2 | roof | paint | 3 | 186.00
+    """
+
+  s1 = """
+    estimate CLM-44
+    supplement 1
+    1 | bumper | replace | 1.5 | 1.500
+    """
+
+  expected = """
+    s0: rejected: shared paint labor on hood + roof is billed twice: 0.40 hours must be deducted
+      s0:3: overlap hood + roof | 0.4
+      s0:4: 1 | hood | paint | 2 | 124.00
+      s0:5: 2 | roof | paint | 3 | 186.00
+    s1: expected a price such as 1240.50, with at most two decimal places
+      s1:3: 1 | bumper | replace | 1.5 | 1.500
+
+    """
+
+  expect run_on([("s0", s0), ("s1", s1)]) == CommandResult { exit_code: 2, stderr: expected }
 }

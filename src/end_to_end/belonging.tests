@@ -127,3 +127,24 @@ test "wherever the files with rates come, it has to be all of them or none" {
     expect is_named == (is_rated and neighbors.has(false))
   }
 }
+
+test "two files that differ can't have the same number" {
+  a = """
+    estimate CLM-44
+    supplement 1
+    1 | hood | repair | 2 | 124.00
+    """
+
+  b = """
+    estimate CLM-44
+    supplement 1
+    1 | hood | repair | 3 | 186.00
+    """
+
+  expected = """
+    a and b are both supplement 1
+
+    """
+
+  expect run_on([("a", a), ("b", b)]) == CommandResult { exit_code: 2, stderr: expected }
+}
