@@ -1,14 +1,17 @@
 // How the declared overlaps change from one revision to the next. A declaration costs nothing by
 // itself, but dropping or shrinking one is a way to bill more.
-import ./estimates { Hours }
+import ./estimates { Estimate, Hours }
 import ./overlaps { Accepted }
 import ./panels { Pair }
 
+// An overlap's hours, and the number of a revision that declares them.
+pub data Declaration { hours: Hours, supplement: Int }
+
 // `declared` is for an overlap that's new, or that's back with the hours that it last had.
-// `redeclared` is for one that's back with other hours than it had in that supplement.
+// `redeclared` is for one that's back with other hours than its latest declaration's.
 pub type News =
   | declared(now: Hours)
-  | redeclared(now: Hours, was: Hours, supplement: Int)
+  | redeclared(now: Hours, was: Declaration)
   | altered(now: Hours, was: Hours)
   | dropped
 
@@ -18,10 +21,40 @@ pub spec fn declares(revision: Accepted, pair: Pair) -> Bool {
   revision.estimate.overlaps.has(pair)
 }
 
-pub spec fn is_latest_to_declare(revisions: [Accepted], at: Int, pair: Pair) -> Bool {
-  0 <= at < revisions.size
-    and declares(revisions[at], pair)
-    and every later in at + 1..revisions.size { not declares(revisions[later], pair) }
+// The pair's declaration in the last of the revisions that has one.
+pub spec fn latest_declaration(revisions: [Accepted], pair: Pair) -> Declaration? {
+  estimate = (try revisions.last_where(revision => declares(revision, pair))).estimate
+  Declaration { hours: estimate.overlaps[pair].hours, supplement: estimate.supplement }
+}
+
+// The map has each pair's latest declaration, and nothing else.
+pub spec fn are_latest(latest: Map<Pair, Declaration>, revisions: [Accepted]) -> Bool {
+  every pair: Pair { latest.get(pair) == latest_declaration(revisions, pair) }
+}
+
+// Returns the latest declaration of each pair that any of the revisions declares.
+pub fn latest_of(revisions: [Accepted]) -> Map<Pair, Declaration> {
+  claim are_latest(result, revisions)
+
+  var latest = Map<Pair, Declaration>()
+  for at in 0..revisions.size {
+    invariant are_latest(latest, revisions[..at])
+
+    update(edit latest, revisions, at)
+  }
+
+  latest
+}
+
+// Brings `latest` up to date with one more revision, which is the one at `at`.
+fn update(edit latest: Map<Pair, Declaration>, revisions: [Accepted], at: Size) {
+  proved require at < revisions.size and are_latest(latest, revisions[..at])
+  claim are_latest(latest, revisions[..at + 1])
+
+  estimate = revisions[at].estimate
+  for pair, overlap in estimate.overlaps {
+    latest[pair] = Declaration { hours: overlap.hours, supplement: estimate.supplement }
+  }
 }
 
 spec fn hours_in(revisions: [Accepted], at: Int, pair: Pair) -> Hours? {
@@ -32,52 +65,29 @@ spec fn differs(revisions: [Accepted], at: Int, pair: Pair) -> Bool {
   hours_in(revisions, at - 1, pair) != hours_in(revisions, at, pair)
 }
 
-// The revision at `earlier` is the latest before `at` to declare the pair.
-spec fn was_last_in(revisions: [Accepted], at: Int, pair: Pair, earlier: Int) -> Bool {
-  earlier < at
-    and hours_in(revisions, earlier, pair) is not none
-    and every between in earlier + 1..at { hours_in(revisions, between, pair) is none }
-}
-
 spec fn is_accurate(note: Note, revisions: [Accepted], at: Int) -> Bool {
+  require 0 <= at < revisions.size
+
   before = hours_in(revisions, at - 1, note.pair)
   after = hours_in(revisions, at, note.pair)
+  latest = latest_declaration(revisions[..at], note.pair)
   match note.news {
     :dropped => before is not none and after is none
     :altered(now, was) => after == now and before == was and was != now
-    :declared(now) => after == now and before is none and every earlier in 0..at {
-      if was_last_in(revisions, at, note.pair, earlier) {
-        hours_in(revisions, earlier, note.pair) == now
-      }
-    }
-    :redeclared(now, was, supplement) => after == now
-      and before is none
-      and was != now
-      and any earlier in 0..revisions.size {
-        was_last_in(revisions, at, note.pair, earlier)
-          and hours_in(revisions, earlier, note.pair) == was
-          and revisions[earlier].estimate.supplement == supplement
-      }
+    :declared(now) => after == now and before is none and (latest is none or latest?.hours == now)
+    :redeclared(now, was) => after == now and before is none and latest == was and was.hours != now
   }
 }
 
 // There's one note for each pair whose declaration isn't as in the revision before, in order.
 spec fn are_notes_on(revisions: [Accepted], at: Int, found: [Note]) -> Bool {
+  require 0 <= at < revisions.size
+
   (every pair: Pair {
     found.count(note => note.pair == pair) == if differs(revisions, at, pair) { 1 } else { 0 }
   })
     and (every note in found { is_accurate(note, revisions, at) })
     and every i in 1..found.size { found[i - 1].pair <= found[i].pair }
-}
-
-// `latest` has the position of each pair's latest declaration before `at`.
-spec fn is_latest_before(revisions: [Accepted], at: Int, latest: Map<Pair, Size>) -> Bool {
-  every pair: Pair {
-    match latest.get(pair) {
-      some(earlier) => was_last_in(revisions, at, pair, earlier)
-      none => every earlier in 0..at { hours_in(revisions, earlier, pair) is none }
-    }
-  }
 }
 
 // Returns each revision's notes, in order of their pairs. The first revision has none.
@@ -87,12 +97,12 @@ pub fn notes(revisions: [Accepted]) -> List<List<Note>> {
   claim result.size == revisions.size
   claim every at in 1..revisions.size { are_notes_on(revisions, at, result[at]) }
 
-  var all: List<List<Note>> = [[]], latest = Map<Pair, Size>()
+  var all: List<List<Note>> = [[]], latest = Map<Pair, Declaration>()
   for at in 1..revisions.size {
-    invariant all.size == at and is_latest_before(revisions, at - 1, latest)
+    invariant all.size == at and are_latest(latest, revisions[..at - 1])
     invariant every done in 1..at { are_notes_on(revisions, done, all[done]) }
 
-    for pair, _ in revisions[at - 1].estimate.overlaps { latest[pair] = at - 1 }
+    update(edit latest, revisions, at - 1)
     all.push(notes_on(revisions, at, latest))
   }
 
@@ -101,27 +111,23 @@ pub fn notes(revisions: [Accepted]) -> List<List<Note>> {
 
 // The harm: an overlap's hours change, however long after they were last given, and I'm not shown
 // both figures.
-pub proof fn both_figures_are_noted(revisions: [Accepted], at: Size, earlier: Size, pair: Pair) {
+pub proof fn both_figures_are_noted(revisions: [Accepted], at: Size, pair: Pair) {
   require at < revisions.size, declares(revisions[at], pair)
-  require is_latest_to_declare(revisions[..at], earlier, pair)
 
-  spec old_hours = revisions[earlier].estimate.overlaps[pair].hours
   spec new_hours = revisions[at].estimate.overlaps[pair].hours
-  claim if old_hours != new_hours and notes(revisions) returns all {
+  claim if latest_declaration(revisions[..at], pair) is some(earlier)
+      and earlier.hours != new_hours
+      and notes(revisions) returns all {
     any note in all[at] {
       note.pair == pair
-        and note.news is (:altered(now, was) | :redeclared(now, was, _))
-        and now == new_hours
-        and was == old_hours
+        and (note.news == :altered(new_hours, earlier.hours)
+          or note.news == :redeclared(new_hours, earlier))
     }
-  } by {
-    prove was_last_in(revisions, at, pair, earlier)
-    prove if notes(revisions) returns all { are_notes_on(revisions, at, all[at]) }
   }
 }
 
-fn notes_on(revisions: [Accepted], at: Size, latest: Map<Pair, Size>) -> List<Note> {
-  proved require 1 <= at < revisions.size and is_latest_before(revisions, at, latest)
+fn notes_on(revisions: [Accepted], at: Size, latest: Map<Pair, Declaration>) -> List<Note> {
+  proved require 1 <= at < revisions.size and are_latest(latest, revisions[..at])
   claim are_notes_on(revisions, at, result)
 
   (before, after) = (revisions[at - 1].estimate, revisions[at].estimate)
@@ -137,7 +143,7 @@ fn notes_on(revisions: [Accepted], at: Size, latest: Map<Pair, Size>) -> List<No
         }
     }
 
-    if news_of(revisions, at, pair, overlap.hours, latest.get(pair)) is some(news) {
+    if news_of(pair, overlap.hours, before, latest) is some(news) {
       found.push(Note { pair, news })
     }
   }
@@ -161,13 +167,15 @@ fn notes_on(revisions: [Accepted], at: Size, latest: Map<Pair, Size>) -> List<No
   found
 }
 
-fn news_of(revisions: [Accepted], at: Size, pair: Pair, now: Hours, latest: Size?) -> News? {
-  declared_at = latest else return :declared(now)
-  earlier = revisions[declared_at].estimate
-  was = earlier.overlaps[pair].hours
-  if declared_at == at - 1 {
-    return if was == now { none } else { :altered(now, was) }
+// What there is to say of an overlap that's declared with the hours `now`.
+fn news_of(pair: Pair, now: Hours, before: Estimate, latest: Map<Pair, Declaration>) -> News? {
+  if before.overlaps.get(pair) is some(was) {
+    return if was.hours == now { none } else { :altered(now, was.hours) }
   }
 
-  if was == now { :declared(now) } else { :redeclared(now, was, earlier.supplement) }
+  if latest.get(pair) is some(was) and was.hours != now {
+    :redeclared(now, was)
+  } else {
+    :declared(now)
+  }
 }

@@ -48,11 +48,11 @@ fn sections_of(revisions: [Accepted]) -> List<Text> {
   }
 
   if revisions.size == 1 {
-    sections.push("Accepted {title(first)}: {in_words(first.total())}\n")
+    sections.push("Accepted {title(first.supplement)}: {in_words(first.total())}\n")
   } else if revisions.size > 2 {
     net = last.total().minus(first.total())
     sections.push(
-      "Overall, from {title(first)} to {title(last)}: {signed(net.hours)} hours, {signed(net.price)}\n"
+      "Overall, from {title(first.supplement)} to {title(last.supplement)}: {signed(net.hours)} hours, {signed(net.price)}\n"
     )
   }
 
@@ -74,16 +74,16 @@ fn comparison(before: Estimate, after: Estimate, declared: [Note]) -> Text {
   totals = unicode.format_table(
     [
       [""] + headings,
-      ["Total of {title(before)}"] + plain_cells(before.total()),
+      ["Total of {title(before.supplement)}"] + plain_cells(before.total()),
       ["Net change"] + net,
-      ["Total of {title(after)}"] + plain_cells(after.total()),
+      ["Total of {title(after.supplement)}"] + plain_cells(after.total()),
     ],
     [:left] + headings.map(_ => unicode.Align.right),
   )
 
   notes =
     (rate_notes(rates) + overlap_notes(declared, before, after)).map(note => "{note}\n").join("")
-  ["From {title(before)} to {title(after)}\n", body, notes, totals]
+  ["From {title(before.supplement)} to {title(after.supplement)}\n", body, notes, totals]
     .filter(paragraph => not paragraph.is_empty())
     .join("\n")
 }
@@ -113,8 +113,7 @@ fn overlap_notes(notes: [Note], before: Estimate, after: Estimate) -> List<Text>
   notes.map(note => {
     news: Text = match note.news {
       :declared(now) => "is now declared, at {plain(now)} hours"
-      :redeclared(now, was, supplement) =>
-        "is now declared, at {plain(now)} hours, and was {plain(was)} in {title_of(supplement)}"
+      :redeclared(now, was) => "is now declared, at {plain(now)} hours, and was {plain(was.hours)} in {title(was.supplement)}"
       :altered(now, was) => "is now {plain(now)} hours, and was {plain(was)}"
       :dropped if painted.has(note.pair.first) and painted.has(note.pair.second) =>
         "is no longer declared, THOUGH BOTH PANELS ARE PAINTED"
@@ -132,7 +131,7 @@ fn breakdown_table(estimate: Estimate) -> Text {
   sums = labor.breakdown(estimate.lines, rates)
   "\n" + unicode.format_table(
     [
-      ["In {title(estimate)}", "Hours", "Rate", "Price"],
+      ["In {title(estimate.supplement)}", "Hours", "Rate", "Price"],
       labor_row("Body labor", sums.body, rates.body),
       labor_row("Paint labor", sums.paint, rates.paint),
       ["Parts", "", "", plain(sums.parts)],
@@ -153,16 +152,16 @@ fn undeducted_list(revisions: [Accepted]) -> Text {
   if rows.is_empty() { return "" }
 
   paid = revisions[revisions.size - 1].estimate
-  var text = "\nOverlaps not deducted in {title(paid)}:\n"
+  var text = "\nOverlaps not deducted in {title(paid.supplement)}:\n"
   for row in rows {
     reason = match row.reason {
       :not_due(unpainted) =>
         "no paint line for {unpainted.map(panel => paid.spellings.of(panel)).join(" or ")}"
-      :dropped(at) =>
-        "BOTH PANELS ARE PAINTED, but it was last declared in {title(revisions[at].estimate)}"
+      :dropped =>
+        "BOTH PANELS ARE PAINTED, but it was last declared in {title(row.latest.supplement)}"
     }
 
-    text.add("  {paid.spellings.of_pair(row.pair)}, {plain(row.hours)} hours: {reason}.\n")
+    text.add("  {paid.spellings.of_pair(row.pair)}, {plain(row.latest.hours)} hours: {reason}.\n")
   }
 
   text
@@ -205,9 +204,7 @@ fn cause_cells(due_to: Causes) -> List<Text> {
   [signed(due_to.work), signed(due_to.rate), signed(due_to.parts)]
 }
 
-fn title(estimate: Estimate) -> Text { title_of(estimate.supplement) }
-
-fn title_of(supplement: Int) -> Text {
+fn title(supplement: Int) -> Text {
   if supplement == 0 { "the original" } else { "supplement {supplement}" }
 }
 

@@ -1,15 +1,15 @@
 // The overlaps that weren't deducted from the revision that's paid, which is the last. The overlap
 // rules allow them, but each could hide shared paint work that's billed twice.
-import ./declarations { declares, is_latest_to_declare }
-import ./estimates { Estimate, Hours }
+import ./declarations { Declaration, declares, latest_declaration }
+import ./estimates { Estimate }
 import ./overlaps { Accepted, paints }
 import ./panels { Pair, Panel }
 
 pub type Reason =
   | not_due(unpainted: List<Panel>)  // The last revision declares it, but doesn't paint these.
-  | dropped(declared_at: Size)       // Both are painted, but it was last declared at this position.
+  | dropped                          // Both are painted, but only earlier revisions declare it.
 
-pub data Row { pair: Pair, hours: Hours, reason: Reason }
+pub data Row { pair: Pair, latest: Declaration, reason: Reason }
 
 spec fn paints_both(estimate: Estimate, pair: Pair) -> Bool {
   paints(estimate, pair.first) and paints(estimate, pair.second)
@@ -23,17 +23,15 @@ spec fn belongs_on_list(revisions: [Accepted], pair: Pair) -> Bool {
   paints_both(paid.estimate, pair) and any revision in revisions { declares(revision, pair) }
 }
 
-// The row has the right reason, and the hours of its pair's latest declaration.
+// The row has its pair's latest declaration, and the right reason.
 spec fn is_accurate(row: Row, revisions: [Accepted]) -> Bool {
   require revisions.size > 0
 
   paid = revisions[revisions.size - 1].estimate
-  match row.reason {
-    :not_due(unpainted) => paid.overlaps.get(row.pair)?.hours == row.hours
+  latest_declaration(revisions, row.pair) == row.latest and match row.reason {
+    :not_due(unpainted) => paid.overlaps.get(row.pair)?.hours == row.latest.hours
       and unpainted == [row.pair.first, row.pair.second].filter(panel => not paints(paid, panel))
-    :dropped(at) => at < revisions.size - 1
-      and is_latest_to_declare(revisions, at, row.pair)
-      and revisions[at].estimate.overlaps[row.pair].hours == row.hours
+    :dropped => not paid.overlaps.has(row.pair)
   }
 }
 
@@ -47,16 +45,16 @@ pub fn rows(revisions: [Accepted]) -> List<Row> {
   claim every row in result { is_accurate(row, revisions) }
   claim every at in 1..result.size { result[at - 1].pair <= result[at].pair }
 
-  last = revisions.size - 1
-  painted = overlaps.painted_panels(revisions[last].estimate)
+  paid = revisions[revisions.size - 1].estimate
+  painted = overlaps.painted_panels(paid)
   var found = List<Row>()
-  for pair, at in latest_declarations(revisions) {
-    hours = revisions[at].estimate.overlaps[pair].hours
+  for pair, latest in declarations.latest_of(revisions) {
+    is_declared = paid.overlaps.has(pair)
     unpainted = [pair.first, pair.second].filter(panel => not painted.has(panel))
-    if at == last and not unpainted.is_empty() {
-      found.push(Row { pair, hours, reason: :not_due(unpainted) })
-    } else if at < last and unpainted.is_empty() {
-      found.push(Row { pair, hours, reason: :dropped(at) })
+    if is_declared and not unpainted.is_empty() {
+      found.push(Row { pair, latest, reason: :not_due(unpainted) })
+    } else if not is_declared and unpainted.is_empty() {
+      found.push(Row { pair, latest, reason: :dropped })
     }
   }
 
@@ -82,21 +80,6 @@ pub proof fn shared_labor_is_deducted_or_warned_of(revisions: [Accepted], at: Si
   claim if lines.any(line => line.entry.subject == :work(pair.first, :paint))
       and lines.any(line => line.entry.subject == :work(pair.second, :paint)) {
     lines.count(line => line.entry.subject == :deduction(pair)) == 1
-      or any row in rows(revisions) { row.pair == pair and row.reason is :dropped(_) }
+      or any row in rows(revisions) { row.pair == pair and row.reason is :dropped }
   }
-}
-
-// For each pair that's ever declared, the position of the latest revision to declare it.
-fn latest_declarations(revisions: [Accepted]) -> Map<Pair, Size> {
-  claim every pair, at in result { is_latest_to_declare(revisions, at, pair) }
-  claim every revision in revisions {
-    every pair, _ in revision.estimate.overlaps { result.has(pair) }
-  }
-
-  var latest = Map<Pair, Size>()
-  for at, revision in revisions {
-    for pair, _ in revision.estimate.overlaps { latest[pair] = at }
-  }
-
-  latest
 }
