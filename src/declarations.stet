@@ -1,7 +1,7 @@
 // How the declared overlaps change from one revision to the next. A declaration costs nothing by
 // itself, but dropping or shrinking one is a way to bill more.
 import ./estimates { Estimate, Hours }
-import ./overlaps { Accepted }
+import ./overlaps { Accepted, paints_both }
 import ./panels { Pair }
 
 // An overlap's hours, and the number of a revision that declares them.
@@ -13,7 +13,7 @@ pub type News =
   | declared(now: Hours)
   | redeclared(now: Hours, was: Declaration)
   | altered(now: Hours, was: Hours)
-  | dropped
+  | dropped(are_both_painted: Bool)
 
 pub data Note { pair: Pair, news: News }
 
@@ -72,7 +72,9 @@ spec fn is_accurate(note: Note, revisions: [Accepted], at: Int) -> Bool {
   after = hours_in(revisions, at, note.pair)
   latest = latest_declaration(revisions[..at], note.pair)
   match note.news {
-    :dropped => before is not none and after is none
+    :dropped(are_both_painted) => before is not none
+      and after is none
+      and are_both_painted == paints_both(revisions[at].estimate, note.pair)
     :altered(now, was) => after == now and before == was and was != now
     :declared(now) => after == now and before is none and (latest is none or latest?.hours == now)
     :redeclared(now, was) => after == now and before is none and latest == was and was.hours != now
@@ -148,6 +150,7 @@ fn notes_on(revisions: [Accepted], at: Size, latest: Map<Pair, Declaration>) -> 
     }
   }
 
+  painted = overlaps.painted_panels(after)
   for pair, _ in before.overlaps {
     invariant every note in found { is_accurate(note, revisions, at) }
     invariant every other: Pair {
@@ -160,7 +163,10 @@ fn notes_on(revisions: [Accepted], at: Size, latest: Map<Pair, Declaration>) -> 
             }
     }
 
-    if not after.overlaps.has(pair) { found.push(Note { pair, news: :dropped }) }
+    if not after.overlaps.has(pair) {
+      are_both_painted = painted.has(pair.first) and painted.has(pair.second)
+      found.push(Note { pair, news: :dropped(are_both_painted) })
+    }
   }
 
   found.sort_by(note => note.pair)

@@ -22,6 +22,10 @@ pub spec fn paints(estimate: Estimate, panel: Panel) -> Bool {
   paint_lines(estimate, panel).size > 0
 }
 
+pub spec fn paints_both(estimate: Estimate, pair: Pair) -> Bool {
+  paints(estimate, pair.first) and paints(estimate, pair.second)
+}
+
 // The panels that count toward making a deduction due.
 pub fn painted_panels(estimate: Estimate) -> Set<Panel> {
   claim every panel: Panel { result.has(panel) == paints(estimate, panel) }

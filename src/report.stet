@@ -109,18 +109,17 @@ fn rate_notes(rates: Compared?) -> List<Text> {
 }
 
 fn overlap_notes(notes: [Note], before: Estimate, after: Estimate) -> List<Text> {
-  painted = overlaps.painted_panels(after)
   notes.map(note => {
     news: Text = match note.news {
       :declared(now) => "is now declared, at {plain(now)} hours"
       :redeclared(now, was) => "is now declared, at {plain(now)} hours, and was {plain(was.hours)} in {title(was.supplement)}"
       :altered(now, was) => "is now {plain(now)} hours, and was {plain(was)}"
-      :dropped if painted.has(note.pair.first) and painted.has(note.pair.second) =>
+      :dropped(are_both_painted) if are_both_painted =>
         "is no longer declared, THOUGH BOTH PANELS ARE PAINTED"
-      :dropped => "is no longer declared"
+      :dropped(_) => "is no longer declared"
     }
 
-    declaring = if note.news is :dropped { before } else { after }
+    declaring = if note.news is :dropped(_) { before } else { after }
     "The overlap {declaring.spellings.of_pair(note.pair)} {news}."
   })
 }

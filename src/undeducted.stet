@@ -1,8 +1,7 @@
 // The overlaps that weren't deducted from the revision that's paid, which is the last. The overlap
 // rules allow them, but each could hide shared paint work that's billed twice.
 import ./declarations { Declaration, declares, latest_declaration }
-import ./estimates { Estimate }
-import ./overlaps { Accepted, paints }
+import ./overlaps { Accepted, paints, paints_both }
 import ./panels { Pair, Panel }
 
 pub type Reason =
@@ -10,10 +9,6 @@ pub type Reason =
   | dropped                          // Both are painted, but only earlier revisions declare it.
 
 pub data Row { pair: Pair, latest: Declaration, reason: Reason }
-
-spec fn paints_both(estimate: Estimate, pair: Pair) -> Bool {
-  paints(estimate, pair.first) and paints(estimate, pair.second)
-}
 
 spec fn belongs_on_list(revisions: [Accepted], pair: Pair) -> Bool {
   require revisions.size > 0
