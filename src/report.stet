@@ -9,27 +9,21 @@ import ./overlaps { Accepted }
 import ./panels { Spellings }
 import ./undeducted
 
-// Compares each revision with the one before it, breaks down the last one if it has rates, and then
-// lists the overlaps that weren't deducted.
+// The report is its sections, with a blank line between each and the next.
 pub fn render(revisions: [Accepted]) -> Text {
   require not revisions.is_empty()
 
   // This ties the text to the claims on `sections_of`.
-  claim result
-    == sections_of(revisions).join("\n")
-      + breakdown_table(revisions[revisions.size - 1].estimate)
-      + undeducted_list(revisions)
+  claim result == sections_of(revisions).join("\n")
 
-  paid = revisions[revisions.size - 1].estimate
-  sections_of(revisions).join("\n") + breakdown_table(paid) + undeducted_list(revisions)
+  sections_of(revisions).join("\n")
 }
 
 fn sections_of(revisions: [Accepted]) -> List<Text> {
   require not revisions.is_empty()
 
-  // After the heading comes each comparison, once and in order, and then at most a summary.
-  claim result.size == revisions.size + if revisions.size == 2 { 0 } else { 1 }
-  claim every at in 1..revisions.size {
+  // After the heading comes each comparison, once and in order.
+  claim result.size >= revisions.size and every at in 1..revisions.size {
     result[at] == comparison(
       revisions[at - 1].estimate,
       revisions[at].estimate,
@@ -37,29 +31,30 @@ fn sections_of(revisions: [Accepted]) -> List<Text> {
     )
   }
 
-  first = revisions[0].estimate
-  last = revisions[revisions.size - 1].estimate
+  // The rest are those of the closing sections that have anything to say.
+  claim result[revisions.size..]
+    == [
+      summary(revisions),
+      breakdown_table(revisions[revisions.size - 1].estimate),
+      undeducted_list(revisions),
+    ].filter_map(section => section)
+
   notes = declarations.notes(revisions)
-  var sections: List<Text> = ["Estimate {first.name}\n"]
+  var sections: List<Text> = ["Estimate {revisions[0].estimate.name}\n"]
   for at in 1..revisions.size {
     invariant sections.size == at
 
     sections.push(comparison(revisions[at - 1].estimate, revisions[at].estimate, notes[at]))
   }
 
-  if revisions.size == 1 {
-    sections.push("Accepted {title(first.supplement)}: {in_words(first.total())}\n")
-  } else if revisions.size > 2 {
-    net = last.total().minus(first.total())
-    sections.push(
-      "Overall, from {title(first.supplement)} to {title(last.supplement)}: {signed(net.hours)} hours, {signed(net.price)}\n"
-    )
-  }
-
+  paid = revisions[revisions.size - 1].estimate
+  if summary(revisions) is some(section) { sections.push(section) }
+  if breakdown_table(paid) is some(section) { sections.push(section) }
+  if undeducted_list(revisions) is some(section) { sections.push(section) }
   sections
 }
 
-fn comparison(before: Estimate, after: Estimate, declared: [Note]) -> Text {
+fn comparison(before: Estimate, after: Estimate, notes: [Note]) -> Text {
   listed = changes.between(before, after)
   rates = compared_rates(before, after)
   body = if listed.is_empty() {
@@ -68,24 +63,15 @@ fn comparison(before: Estimate, after: Estimate, declared: [Note]) -> Text {
     change_table(listed, before.spellings, after.spellings, rates)
   }
 
-  headings = amount_headings(rates)
-  var net = signed_cells(changes.net_effect(listed))
-  if rates is some(known) { net.append(cause_cells(causes.net(listed, known))) }
-  totals = unicode.format_table(
-    [
-      [""] + headings,
-      ["Total of {title(before.supplement)}"] + plain_cells(before.total()),
-      ["Net change"] + net,
-      ["Total of {title(after.supplement)}"] + plain_cells(after.total()),
-    ],
-    [:left] + headings.map(_ => unicode.Align.right),
-  )
+  sentences = rate_notes(rates) + overlap_notes(notes, before, after)
+  paragraphs: List<Text> = [
+    "From {title(before.supplement)} to {title(after.supplement)}\n",
+    body,
+    sentences.map(sentence => "{sentence}\n").join(""),
+    totals_table(before, after, listed, rates),
+  ]
 
-  notes =
-    (rate_notes(rates) + overlap_notes(declared, before, after)).map(note => "{note}\n").join("")
-  ["From {title(before.supplement)} to {title(after.supplement)}\n", body, notes, totals]
-    .filter(paragraph => not paragraph.is_empty())
-    .join("\n")
+  paragraphs.filter(paragraph => not paragraph.is_empty()).join("\n")
 }
 
 fn compared_rates(before: Estimate, after: Estimate) -> Compared? {
@@ -94,6 +80,35 @@ fn compared_rates(before: Estimate, after: Estimate) -> Compared? {
     (none, none) => none
     else => panic("files are refused if only some have rates")
   }
+}
+
+fn change_table(listed: [Change], earlier: Spellings, later: Spellings, rates: Compared?) -> Text {
+  headings = amount_headings(rates)
+  var rows: List<List<Text>> = [["Change", "Panel", "Operation"] + headings]
+  for change in listed { rows.push(change_row(change, earlier, later, rates)) }
+  unicode.format_table(rows, [:left, :left, :left] + headings.map(_ => unicode.Align.right))
+}
+
+fn change_row(
+  change: Change,
+  earlier: Spellings,
+  later: Spellings,
+  rates: Compared?,
+) -> List<Text> {
+  (kind, place, action) = match change {
+    :added(entry) => ("added", entry.subject.place(later), entry.subject.action())
+    :removed(entry) => ("removed", entry.subject.place(earlier), entry.subject.action())
+    :changed(_, entry) => ("changed", entry.subject.place(later), entry.subject.action())
+  }
+
+  var row: List<Text> = [kind, place, action]
+  row.append(signed_cells(change.effect()))
+  if rates is some(known) { row.append(cause_cells(causes.of(change, known))) }
+  if change is :changed(before, after) {
+    row.push("was {in_words(before.amount)}; now {in_words(after.amount)}")
+  }
+
+  row
 }
 
 fn rate_notes(rates: Compared?) -> List<Text> {
@@ -124,11 +139,46 @@ fn overlap_notes(notes: [Note], before: Estimate, after: Estimate) -> List<Text>
   })
 }
 
-// Starts with its own blank line, so that it adds nothing if there are no rates.
-fn breakdown_table(estimate: Estimate) -> Text {
-  rates = estimate.rates else return ""
+fn totals_table(before: Estimate, after: Estimate, listed: [Change], rates: Compared?) -> Text {
+  headings = amount_headings(rates)
+  var net = signed_cells(changes.net_effect(listed))
+  if rates is some(known) { net.append(cause_cells(causes.net(listed, known))) }
+  unicode.format_table(
+    [
+      [""] + headings,
+      ["Total of {title(before.supplement)}"] + plain_cells(before.total()),
+      ["Net change"] + net,
+      ["Total of {title(after.supplement)}"] + plain_cells(after.total()),
+    ],
+    [:left] + headings.map(_ => unicode.Align.right),
+  )
+}
+
+// A single revision's total, or the overall difference. Two revisions need neither, since their
+// comparison has both.
+fn summary(revisions: [Accepted]) -> Text? {
+  require not revisions.is_empty()
+
+  claim (result is none) == (revisions.size == 2)
+
+  first = revisions[0].estimate
+  last = revisions[revisions.size - 1].estimate
+  match revisions.size {
+    1 => "Accepted {title(first.supplement)}: {in_words(first.total())}\n"
+    2 => none
+    else => {
+      span = "from {title(first.supplement)} to {title(last.supplement)}"
+      net = last.total().minus(first.total())
+      "Overall, {span}: {signed(net.hours)} hours, {signed(net.price)}\n"
+    }
+  }
+}
+
+// Returns none if the revision has no rates.
+fn breakdown_table(estimate: Estimate) -> Text? {
+  rates = try estimate.rates
   sums = labor.breakdown(estimate.lines, rates)
-  "\n" + unicode.format_table(
+  unicode.format_table(
     [
       ["In {title(estimate.supplement)}", "Hours", "Rate", "Price"],
       labor_row("Body labor", sums.body, rates.body),
@@ -143,15 +193,15 @@ fn labor_row(label: Str, sum: Amount, rate: Rate) -> List<Text> {
   [label, plain(sum.hours), plain(rate.per_hour), plain(sum.price)]
 }
 
-// Starts with its own blank line, so that it adds nothing if there are no rows.
-fn undeducted_list(revisions: [Accepted]) -> Text {
+// Returns none if there's nothing to list.
+fn undeducted_list(revisions: [Accepted]) -> Text? {
   require not revisions.is_empty()
 
   rows = undeducted.rows(revisions)
-  if rows.is_empty() { return "" }
+  if rows.is_empty() { return none }
 
   paid = revisions[revisions.size - 1].estimate
-  var text = "\nOverlaps not deducted in {title(paid.supplement)}:\n"
+  var text = "Overlaps not deducted in {title(paid.supplement)}:\n"
   for row in rows {
     reason = match row.reason {
       :not_due(unpainted) =>
@@ -164,35 +214,6 @@ fn undeducted_list(revisions: [Accepted]) -> Text {
   }
 
   text
-}
-
-fn change_table(listed: [Change], earlier: Spellings, later: Spellings, rates: Compared?) -> Text {
-  headings = amount_headings(rates)
-  var rows: List<List<Text>> = [["Change", "Panel", "Operation"] + headings]
-  for change in listed { rows.push(change_row(change, earlier, later, rates)) }
-  unicode.format_table(rows, [:left, :left, :left] + headings.map(_ => unicode.Align.right))
-}
-
-fn change_row(
-  change: Change,
-  earlier: Spellings,
-  later: Spellings,
-  rates: Compared?,
-) -> List<Text> {
-  (kind, place, action) = match change {
-    :added(entry) => ("added", entry.subject.place(later), entry.subject.action())
-    :removed(entry) => ("removed", entry.subject.place(earlier), entry.subject.action())
-    :changed(_, entry) => ("changed", entry.subject.place(later), entry.subject.action())
-  }
-
-  var row: List<Text> = [kind, place, action]
-  row.append(signed_cells(change.effect()))
-  if rates is some(known) { row.append(cause_cells(causes.of(change, known))) }
-  if change is :changed(before, after) {
-    row.push("was {in_words(before.amount)}; now {in_words(after.amount)}")
-  }
-
-  row
 }
 
 fn amount_headings(rates: Compared?) -> List<Text> {
