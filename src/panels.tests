@@ -24,6 +24,7 @@ expect panel(each("leftfender", "LeftFender", "left\u{200b}fender", "le ft fen-d
   == Panel("leftfender")
 
 expect panel(each("clip 1-2", "clip 1 2", "clip 12")) == Panel("clip12")
+expect Name.read("film 1 m\u{b2}") == Name { panel: Panel("film1m2"), spelling: "film 1 m2" }
 expect Name.read("A/C condenser #2")?.spelling == "a/c condenser #2"
 expect Name.read("Arri\u{e8}re") == Name.read("arrie\u{300}re")
 expect panel("Arri\u{e8}re") == panel("arrie \u{300}re")
