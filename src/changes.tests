@@ -1,15 +1,12 @@
+import ./helpers { estimate_text, numbered }
 import ./panels { Spellings }
 import ./parser
 
-// Each line is given without its number.
-fn revision(lines: [Str], first_number: Int = 1) -> Estimate {
-  var text = "estimate A\nsupplement 0\n"
-  for index, line in lines { text.add("{first_number + index} | {line}\n") }
-  parser.parse(text)
-}
-
+// Each line is given without its number, and gets a different one in each revision.
 fn listed(before: [Str], after: [Str]) -> List<Text> {
-  between(revision(before), revision(after, first_number: 50)).map(change => {
+  earlier = parser.parse(estimate_text(0, numbered(before)))
+  later = parser.parse(estimate_text(1, numbered(after, first_number: 50)))
+  between(earlier, later).map(change => {
     (kind, entry) = match change {
       :added(entry) => ("added", entry)
       :removed(entry) => ("removed", entry)

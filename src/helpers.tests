@@ -8,6 +8,11 @@ pub fn estimate_text(supplement: Int, lines: [Str]) -> Text {
   "estimate A\nsupplement {supplement}\n{lines.join("\n")}\n"
 }
 
+// Puts a number in front of each line of work.
+pub fn numbered(lines: [Str], first_number: Int = 1) -> List<Text> {
+  List.filled_by(lines.size, at => "{first_number + at} | {lines[at]}")
+}
+
 // With few panels, lines often repeat or name the same ones. They're in alphabetical order.
 pub table Part | spelling: Str {
   door         | "door"

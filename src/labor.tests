@@ -1,19 +1,12 @@
-import ./estimates { Estimate, Operation }
+import ./estimates { Operation }
+import ./helpers { estimate_text }
 import ./parser
 
-// Each line is given without its number.
-fn rated(body: Str, paint: Str, lines: [Str]) -> (Estimate, Rates) {
-  numbered = lines.map(line => "1 | {line}\n").join("")
-  estimate =
-    parser.parse("estimate A\nsupplement 0\nrate body | {body}\nrate paint | {paint}\n{numbered}")
-
-  rates = estimate.rates else panic("the file has rates")
-  (estimate, rates)
-}
-
+// The line is given without its number.
 fn labor_at(body: Str, paint: Str, line: Str) -> Money {
-  (estimate, rates) = rated(body, paint, [line])
-  of(estimate.lines[0].entry, rates)
+  text = estimate_text(0, ["rate body | {body}", "rate paint | {paint}", "1 | {line}"])
+  estimate = parser.parse(text)
+  of(estimate.lines[0].entry, estimate.rates else panic("the file has rates"))
 }
 
 test "paint, blend and deduct lines use the paint rate, and all others the body rate" {

@@ -1,11 +1,10 @@
 // Generated estimates go in as text, and the report and messages are read back as text. What's
 // expected is worked out from the spec's words, with none of the program's helpers.
-import ./helpers { amounts, decimal, shuffled }
+import ./helpers { Part, amounts, decimal, estimate_text, numbered, shuffled }
 import ./report
 import ./revisions { File }
 
 // With few values, lines often repeat or name the same panels.
-type Part = door | hood | roof
 type Action = paint | repair
 type Tenths = Int where 0 <= it <= 2
 type Cents = Int where -200_000 <= it <= 200_000
@@ -13,13 +12,11 @@ type Cents = Int where -200_000 <= it <= 200_000
 data Work { part: Part, action: Action, tenths: Tenths, cents: Cents }
 
 fn file(supplement: Int, work: [Work], first_number: Int = 1) -> File {
-  var text = "estimate A\nsupplement {supplement}\n"
-  for index, line in work {
-    text.add("{first_number + index} | {line.part} | {line.action} | 0.{line.tenths} | ")
-    text.add("{decimal(line.cents)}\n")
-  }
+  lines: List<Text> = work.map(line => {
+    "{line.part.spelling} | {line.action} | 0.{line.tenths} | {decimal(line.cents)}"
+  })
 
-  File { name: "f{supplement}", text }
+  File { name: "f{supplement}", text: estimate_text(supplement, numbered(lines, first_number)) }
 }
 
 fn printed(before: File, after: File) -> Text { report.render(revisions.review([before, after])) }
@@ -42,15 +39,14 @@ test "the printed changes add up to the printed totals" (
 }
 
 test "a panel's operation is never both added and removed" (before: List<Work>, after: List<Work>) {
-  rows = printed(file(0, before), file(1, after))
-    .lines()
-    .map(row => row.words().list().first_items(3).join(" "))
+  rows = printed(file(0, before), file(1, after)).lines().map(row => row.words().list().join(" "))
   for part in Part.all {
     for action in Action.all {
+      subject = "{part.spelling} {action}"
       growth = after.count(line => line.part == part and line.action == action)
         - before.count(line => line.part == part and line.action == action)
-      expect rows.count(row => row == "added {part} {action}") == max(growth, 0)
-      expect rows.count(row => row == "removed {part} {action}") == max(-growth, 0)
+      expect rows.count(row => row.starts_with("added {subject} ")) == max(growth, 0)
+      expect rows.count(row => row.starts_with("removed {subject} ")) == max(-growth, 0)
     }
   }
 }
@@ -69,7 +65,7 @@ test "reordering and renumbering don't alter the report" (
 
 // Returns the lines of the file that a rejection cites, or none if the revision is accepted.
 fn cited(lines: [Text]) -> List<Text>? {
-  text = "estimate A\nsupplement 1\n{lines.join("\n")}"
+  text = estimate_text(1, lines)
   _ = revisions.review([File { name: "f", text }]) catch refusal {
     :rejected(messages) = refusal else panic("the file is well formed")
     return messages.join("\n").lines().filter_map(row => {
@@ -128,13 +124,11 @@ test "no slip in a panel's name loses a deduction without my being told" {
     for wrong in misspellings(right[at]) {
       var names = copy right
       names[at] = wrong
-      text = """
-        estimate A
-        supplement 1
-        overlap {names[0]} + {names[1]} | 0.4
-        1 | {names[2]} | paint | 2 | 124
-        2 | {names[3]} | paint | 3 | 186
-        """
+      text = estimate_text(1, [
+        "overlap {names[0]} + {names[1]} | 0.4",
+        "1 | {names[2]} | paint | 2 | 124",
+        "2 | {names[3]} | paint | 3 | 186",
+      ])
 
       pair = names[..2].sorted().join(" + ")
       expect report.render(revisions.review([File { name: "f", text }]))

@@ -1,9 +1,9 @@
+import ./helpers { estimate_text }
 import ./parser
 
 // Returns each problem's message and the lines that it cites. `lines` start at line 4.
 fn verdict(lines: [Str]) -> List<Text> {
-  estimate = parser.parse("estimate A\nsupplement 1\noverlap roof + hood | 0.4\n{lines.join("\n")}")
-
+  estimate = parser.parse(estimate_text(1, ["overlap roof + hood | 0.4"] + lines))
   _ = accept(estimate) catch rejected {
     return rejected.problems.map(problem => {
       "{problem.message} {problem.sources.map(source => source.line_number).sorted()}"

@@ -1,7 +1,8 @@
+import ./helpers { estimate_text }
 import ./parser
 
 fn revision(supplement: Int, lines: [Str]) -> Accepted {
-  overlaps.accept(parser.parse("estimate A\nsupplement {supplement}\n{lines.join("\n")}"))
+  overlaps.accept(parser.parse(estimate_text(supplement, lines)))
 }
 
 const hood = "1 | hood | repair | 2 | 124"

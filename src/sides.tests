@@ -1,6 +1,7 @@
 // The same revision is written with its sides in full and with some of them shortened. The two have
 // to be judged alike, and to have no changes between them.
 import random
+import ./helpers { estimate_text }
 import ./report
 import ./revisions { File }
 
@@ -9,24 +10,26 @@ table Side | forms: List<Text> {
   right    | ["right", "RT", "RH", "rt", "Rh"]
 }
 
-type Part = door | fender
-data Place { side: Side, part: Part }
+// What follows the side in a panel's name.
+type Noun = door | fender
+
+data Place { side: Side, noun: Noun }
 
 // The lines that a revision has for an overlap. Two places that are the same make it malformed.
 data Joint { a: Place, b: Place, is_deducted: Bool }
 type Joints = List<Joint> where it.size <= 3
 
 fn Place.typed(self, is_shortened: Bool, edit rng: random.Rng) -> Text {
-  "{@side.forms[if is_shortened { rng.below(5) } else { 0 }]} {@part}"
+  "{@side.forms[if is_shortened { rng.below(5) } else { 0 }]} {@noun}"
 }
 
 data Draft { painted: Set<Place>, joints: Joints, has_rates: Bool }
 
 fn Draft.file(self, supplement: Int, is_shortened: Bool, seed: u32) -> File {
-  var rng = random.new(seed), text = "estimate A\nsupplement {supplement}\n"
-  if @has_rates { text.add("rate body | 62\nrate paint | 62\n") }
+  var rng = random.new(seed), lines = List<Text>()
+  if @has_rates { lines.append(["rate body | 62", "rate paint | 62"]) }
   for place in @painted {
-    text.add("1 | {place.typed(is_shortened, edit rng)} | paint | 2 | 124\n")
+    lines.push("1 | {place.typed(is_shortened, edit rng)} | paint | 2 | 124")
   }
 
   for joint in @joints {
@@ -35,13 +38,13 @@ fn Draft.file(self, supplement: Int, is_shortened: Bool, seed: u32) -> File {
       names.push(place.typed(is_shortened, edit rng))
     }
 
-    text.add("overlap {names[0]} + {names[1]} | 0.4\n")
+    lines.push("overlap {names[0]} + {names[1]} | 0.4")
     if joint.is_deducted {
-      text.add("2 | {names[2]} + {names[3]} | deduct | -0.4 | -24.80\n")
+      lines.push("2 | {names[2]} + {names[3]} | deduct | -0.4 | -24.80")
     }
   }
 
-  File { name: "f", text }
+  File { name: "f", text: estimate_text(supplement, lines) }
 }
 
 // The report, or else the messages without the lines that they quote.
@@ -71,7 +74,7 @@ test "shortening sides changes no verdict, message or report" (draft: Draft, see
 }
 
 test "a deduction is due just when the panels on its own sides are painted" {
-  places = Side.all.flat_map(side => Part.all.map(part => Place { side, part }))
+  places = Side.all.flat_map(side => Noun.all.map(noun => Place { side, noun }))
   (a, b) = (each(places), each(places))
   for n in 0..64 {
     painted = Set.of([0, 1, 2, 3].filter(at => (n >> at) % 2 == 1).map(at => places[at]))

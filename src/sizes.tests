@@ -1,11 +1,12 @@
 // One long line mustn't swell all that's printed, whether its file is accepted or not.
+import ./helpers { estimate_text }
 import ./report
 import ./revisions { File }
 
 // The size of the report or the messages, for a supplement that adds `lines` to an empty original.
 fn printed_size(lines: [Text]) -> Int {
-  original = File { name: "s0", text: "estimate A\nsupplement 0" }
-  supplement = File { name: "s1", text: "estimate A\nsupplement 1\n{lines.join("\n")}" }
+  original = File { name: "s0", text: estimate_text(0, []) }
+  supplement = File { name: "s1", text: estimate_text(1, lines) }
   accepted = revisions.review([original, supplement]) catch refusal {
     (:invalid(messages) | :rejected(messages)) = refusal
     return messages.sum(message => message.size)
