@@ -1,7 +1,7 @@
 // One long line mustn't swell all that's printed, whether its file is accepted or not.
-import ./helpers { estimate_text }
-import ./report
-import ./revisions { File }
+import ../helpers { estimate_text }
+import ../report
+import ../revisions { File }
 
 // The size of the report or the messages, for a supplement that adds `lines` to an empty original.
 fn printed_size(lines: [Text]) -> Int {

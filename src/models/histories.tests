@@ -1,9 +1,9 @@
 // A shop edits an estimate from one supplement to the next, always within the overlap rules. The
 // files go in as text, in any order, and the whole report is compared with a plain model's.
 import random
-import ./helpers { Neighbors, Part, amounts, decimal, labor_cents, numbers, shuffled }
-import ./report
-import ./revisions { File }
+import ../helpers { Neighbors, Part, amounts, decimal, labor_cents, numbers, shuffled }
+import ../report
+import ../revisions { File }
 
 type Tenths = Int where 1 <= it <= 3
 type Cents = Int where -200_000 <= it <= 200_000

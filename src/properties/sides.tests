@@ -1,9 +1,9 @@
 // The same revision is written with its sides in full and with some of them shortened. The two have
 // to be judged alike, and to have no changes between them.
 import random
-import ./helpers { estimate_text }
-import ./report
-import ./revisions { File }
+import ../helpers { estimate_text }
+import ../report
+import ../revisions { File }
 
 table Side | forms: List<Text> {
   left     | ["left", "LT", "LH", "lt", "Lh"]

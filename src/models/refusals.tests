@@ -1,8 +1,8 @@
 // Several files with several overlaps, any of which may be at fault. What's said about them is
 // compared with a plain model's messages, down to each cited line.
 import random
-import ./helpers { Neighbors, Part, decimal, labor_cents, shuffled }
-import ./revisions { File }
+import ../helpers { Neighbors, Part, decimal, labor_cents, shuffled }
+import ../revisions { File }
 
 table Price | cents: Int {
   charged   | 6200
