@@ -31,70 +31,6 @@ test "each change is shown with its effect on the totals" {
     """
 }
 
-test "a panel's work comes ahead of its deductions, and those ahead of a longer name" {
-  later = revision(1, [
-    "overlap roof + hood | 0.4",
-    "1 | hood #2 | supply | 0 | 1",
-    "2 | roof + hood | deduct | -0.4 | -1",
-    "3 | roof | paint | 1 | 1",
-    "4 | hood | supply | 0 | 1",
-    "5 | hood | paint | 1 | 1",
-  ])
-
-  expect render([revision(0, []), later]).contains("""
-    added   hood         paint      +1.00  +1.00
-    added   hood         supply      0.00  +1.00
-    added   hood + roof  deduct     -0.40  -1.00
-    added   hood #2      supply      0.00  +1.00
-    added   roof         paint      +1.00  +1.00
-    """)
-}
-
-test "a name that only starts like a side keeps its place among the changes" {
-  names = ["rtv sealant", "roof", "rheostat", "RT door", "L trim", "lower grille", "LT door", "rib"]
-  lines: List<Text> = names.map(name => "1 | {name} | supply | 0 | 1")
-  later = revision(1, lines)
-  expected = """
-    added   left door     supply      0.00  +1.00
-    added   lower grille  supply      0.00  +1.00
-    added   l trim        supply      0.00  +1.00
-    added   rheostat      supply      0.00  +1.00
-    added   rib           supply      0.00  +1.00
-    added   right door    supply      0.00  +1.00
-    added   roof          supply      0.00  +1.00
-    added   rtv sealant   supply      0.00  +1.00
-    """
-
-  expect render([revision(0, []), later]).contains(expected)
-  expect render([later, revision(2, [])])
-    .contains(expected.replace("added ", "removed").replace("+", "-"))
-}
-
-test "it also keeps its place in a pair, in the notes and in the list" {
-  pairs = ["RTV seam + trunk", "RTV seam + roof", "roof + RT door"]
-  lines: List<Text> = pairs.map(pair => "overlap {pair} | 0.4")
-  later = revision(1, lines)
-  text = render([revision(0, []), later])
-  expect text.contains("""
-    The overlap right door + roof is now declared, at 0.40 hours.
-    The overlap roof + rtv seam is now declared, at 0.40 hours.
-    The overlap rtv seam + trunk is now declared, at 0.40 hours.
-    """)
-
-  expect text.ends_with("""
-      right door + roof, 0.40 hours: no paint line for right door or roof.
-      roof + rtv seam, 0.40 hours: no paint line for roof or rtv seam.
-      rtv seam + trunk, 0.40 hours: no paint line for rtv seam or trunk.
-
-    """)
-
-  expect render([later, revision(2, [])]).contains("""
-    The overlap right door + roof is no longer declared.
-    The overlap roof + rtv seam is no longer declared.
-    The overlap rtv seam + trunk is no longer declared.
-    """)
-}
-
 test "three revisions make two comparisons and an overall change" {
   expect render([revision(1, []), revision(2, [hood]), revision(4, [hood])]) == """
     Estimate A
@@ -280,6 +216,72 @@ test "with rates, the largest swings in labor and parts are printed to the cent"
   expect render([credited]).ends_with(" -10,000,009,999,990,000.00\n")
 }
 
+// The rest of these tests are about the order of the changes, the notes and the closing list.
+
+test "a panel's work comes ahead of its deductions, and those ahead of a longer name" {
+  later = revision(1, [
+    "overlap roof + hood | 0.4",
+    "1 | hood #2 | supply | 0 | 1",
+    "2 | roof + hood | deduct | -0.4 | -1",
+    "3 | roof | paint | 1 | 1",
+    "4 | hood | supply | 0 | 1",
+    "5 | hood | paint | 1 | 1",
+  ])
+
+  expect render([revision(0, []), later]).contains("""
+    added   hood         paint      +1.00  +1.00
+    added   hood         supply      0.00  +1.00
+    added   hood + roof  deduct     -0.40  -1.00
+    added   hood #2      supply      0.00  +1.00
+    added   roof         paint      +1.00  +1.00
+    """)
+}
+
+test "a name that only starts like a side keeps its place among the changes" {
+  names = ["rtv sealant", "roof", "rheostat", "RT door", "L trim", "lower grille", "LT door", "rib"]
+  lines: List<Text> = names.map(name => "1 | {name} | supply | 0 | 1")
+  later = revision(1, lines)
+  expected = """
+    added   left door     supply      0.00  +1.00
+    added   lower grille  supply      0.00  +1.00
+    added   l trim        supply      0.00  +1.00
+    added   rheostat      supply      0.00  +1.00
+    added   rib           supply      0.00  +1.00
+    added   right door    supply      0.00  +1.00
+    added   roof          supply      0.00  +1.00
+    added   rtv sealant   supply      0.00  +1.00
+    """
+
+  expect render([revision(0, []), later]).contains(expected)
+  expect render([later, revision(2, [])])
+    .contains(expected.replace("added ", "removed").replace("+", "-"))
+}
+
+test "a name that only starts like a side keeps its place in a pair, the notes and the list" {
+  pairs = ["RTV seam + trunk", "RTV seam + roof", "roof + RT door"]
+  lines: List<Text> = pairs.map(pair => "overlap {pair} | 0.4")
+  later = revision(1, lines)
+  text = render([revision(0, []), later])
+  expect text.contains("""
+    The overlap right door + roof is now declared, at 0.40 hours.
+    The overlap roof + rtv seam is now declared, at 0.40 hours.
+    The overlap rtv seam + trunk is now declared, at 0.40 hours.
+    """)
+
+  expect text.ends_with("""
+      right door + roof, 0.40 hours: no paint line for right door or roof.
+      roof + rtv seam, 0.40 hours: no paint line for roof or rtv seam.
+      rtv seam + trunk, 0.40 hours: no paint line for rtv seam or trunk.
+
+    """)
+
+  expect render([later, revision(2, [])]).contains("""
+    The overlap right door + roof is no longer declared.
+    The overlap roof + rtv seam is no longer declared.
+    The overlap rtv seam + trunk is no longer declared.
+    """)
+}
+
 // Some of these only start like a side, and would move if they were read as one. Others would move
 // if their spaces counted, or if their sides weren't spelled out.
 table Awkward | typed: Str    | shown: Str {
@@ -334,7 +336,7 @@ test "the notes and the list are in order of the names shown" (pairs: List<(Awkw
   check_order(pairs)
 }
 
-test "they're in order when every name overlaps every other" {
+test "the notes and the list are in order when every name overlaps every other" {
   pairs = Awkward.all.flat_map(a => Awkward.all.map(b => (a, b)))
   check_order(pairs.reversed())
 }
