@@ -12,7 +12,7 @@ pub data Malformed { problems: List<Problem> }
 
 // An estimate's prices, without their signs, must add up to at most this many hundredths, and so
 // must its hours. Then no total or difference of two estimates can overflow 64 bits.
-const max_volume = 1_000_000_000_000_000_000
+const max_unsigned_total = 1_000_000_000_000_000_000
 
 // With rates, its hours may add up to only this many hundredths, so that labor can't overflow.
 const max_rated_hours = 100_000_000
@@ -21,8 +21,7 @@ const max_rated_hours = 100_000_000
 type Draft {
   names: List<(Text, Source)> = [],
   supplements: List<(Int, Source)> = [],
-  body_rates: List<(HourlyPrice, Source)> = [],
-  paint_rates: List<(HourlyPrice, Source)> = [],
+  rates: List<(Trade, Rate)> = [],
   overlaps: Map<Pair, Overlap> = Map(),
   lines: List<Line> = [],
   spellings: Spellings = Spellings.new(),
@@ -58,10 +57,20 @@ pub fn parse(text: Str) -> Estimate {
   // The rates are just those that the file gives, each with its own line.
   claim if succeeds { has_rates_of(result.rates, file) }
 
+  gather(text).finish()
+}
+
+// Collects what the lines say. Its only problems are lines that aren't understood, and declarations
+// that conflict.
+fn gather(text: Str) -> Draft {
+  spec file = text.lines()
+  claim is_draft_of(result, file)
+
   var draft = Draft {}
   for index, line in text.lines() {
     spec done = file[..index]
 
+    // These are `is_draft_of` for the lines so far. The prover needs them one at a time.
     invariant draft.problems.is_empty() == are_sound(done)
     invariant are_reported(file, index, draft.problems)
     invariant positioned(draft.lines) == billed_in(file, index)
@@ -74,52 +83,21 @@ pub fn parse(text: Str) -> Estimate {
     invariant every _, overlap in draft.overlaps { overlap.source.line_number <= index }
     invariant draft.names.map(found => found.0) == names_in(done)
     invariant draft.supplements.map(found => found.0) == supplements_in(done)
-    invariant draft.body_rates.map(found => found.0) == rates_in(done, :body)
-    invariant draft.paint_rates.map(found => found.0) == rates_in(done, :paint)
-    invariant every found in draft.body_rates { gives_rate(found.1, file, :body, found.0) }
-    invariant every found in draft.paint_rates { gives_rate(found.1, file, :paint, found.0) }
+    invariant every trade: Trade { count_for(trade, draft.rates) == rates_in(done, trade).size }
+    invariant every (trade, rate) in draft.rates {
+      gives_rate(rate.source, file, trade, rate.per_hour)
+    }
 
     draft.add(line, Source { line_number: index + 1, text: line.trim() })
 
-    // Declarations that all match one map agree with each other. Saying so keeps the proof quick.
-    proof { kept_declarations_agree(draft.overlaps, file[..index + 1]) }
+    // These give the first invariant, one direction each. Saying so keeps the proof quick.
+    proof {
+      kept_declarations_agree(draft.overlaps, file[..index + 1])
+      sound_line_adds_no_problem(draft.overlaps, file, index)
+    }
   }
 
-  Draft {
-    names,
-    supplements,
-    body_rates,
-    paint_rates,
-    overlaps,
-    lines,
-    spellings,
-    problems: found,
-  } = take draft
-
-  prove names.map(each => each.0) == names_in(file)
-  prove supplements.map(each => each.0) == supplements_in(file)
-  prove body_rates.size == rates_in(file, :body).size
-  prove paint_rates.size == rates_in(file, :paint).size
-
-  var problems = found
-  name = only("estimate NAME", names, edit problems)
-  supplement = only("supplement NUMBER", supplements, edit problems)
-  rates = both_rates(body_rates, paint_rates, edit problems)
-  if is_too_large(lines) {
-    problems.push(Problem { message: "the hours or prices are too large to add up" })
-  }
-
-  if rates is not none and hours_volume(lines) > max_rated_hours {
-    problems.push(Problem {
-      message: "with rates, the lines' hours may add up to at most 1,000,000, ignoring signs",
-    })
-  }
-
-  if problems.is_empty() and name is some(known_name) and supplement is some(number) {
-    return Estimate { name: known_name, supplement: number, rates, overlaps, lines, spellings }
-  }
-
-  fail Malformed { problems }
+  draft
 }
 
 fn Draft.add(edit self, line: Str, take source: Source) {
@@ -138,8 +116,7 @@ fn Draft.add(edit self, line: Str, take source: Source) {
     :blank => {}
     :name(name) => @names.push((name, source))
     :supplement(number) => @supplements.push((number, source))
-    :rate(:body, per_hour) => @body_rates.push((per_hour, source))
-    :rate(:paint, per_hour) => @paint_rates.push((per_hour, source))
+    :rate(trade, per_hour) => @rates.push((trade, Rate { per_hour, source }))
     :overlap(pair, hours, panel_names) => {
       for name in panel_names { @spellings.note(name) }
       @declare(pair, Overlap { hours, source })
@@ -162,43 +139,86 @@ fn Draft.declare(edit self, pair: Pair, overlap: Overlap) {
   }
 }
 
+// Checks the rules that are about the whole file.
+fn Draft.finish(take self) -> Estimate {
+  var problems = take @problems
+  name = only("estimate NAME", @names, edit problems)
+  supplement = only("supplement NUMBER", @supplements, edit problems)
+  rates = both_rates(@rates, edit problems)
+  check_limits(@lines, rates is not none, edit problems)
+  if problems.is_empty() and name is some(known_name) and supplement is some(number) {
+    return Estimate {
+      name: known_name,
+      supplement: number,
+      rates,
+      overlaps: take @overlaps,
+      lines: take @lines,
+      spellings: take @spellings,
+    }
+  }
+
+  fail Malformed { problems }
+}
+
 // Returns the value of a statement that must appear exactly once, or else adds a problem.
 fn only<T: Copy>(form: Str, found: [(T, Source)], edit problems: List<Problem>) -> T? {
   claim if found is [(value, _)] { result == value } else { result is none }
   claim problems.is_empty() == ((old problems).is_empty() and found.size == 1)
 
   if found is [(value, _)] { return value }
-  problems.push(Problem {
-    message: "expected exactly one line of the form: {form}",
-    sources: found.map(((_, source)) => source),
-  })
-
+  problems.push(not_just_once(form, found.map(((_, source)) => source)))
   none
 }
 
 // A file gives each rate once, or neither. Anything else adds a problem.
-fn both_rates(
-  body: [(HourlyPrice, Source)],
-  paint: [(HourlyPrice, Source)],
-  edit problems: List<Problem>,
-) -> Rates? {
-  if body.is_empty() and paint.is_empty() { return none }
-  body_price = only("rate body | PRICE", body, edit problems)
-  paint_price = only("rate paint | PRICE", paint, edit problems)
-  Rates {
-    body: Rate { per_hour: try body_price, source: body[0].1 },
-    paint: Rate { per_hour: try paint_price, source: paint[0].1 },
+fn both_rates(given: [(Trade, Rate)], edit problems: List<Problem>) -> Rates? {
+  spec is_one_each = count_for(:body, given) == 1 and count_for(:paint, given) == 1
+  spec is_neither = count_for(:body, given) == 0 and count_for(:paint, given) == 0
+  claim problems.is_empty() == ((old problems).is_empty() and (is_one_each or is_neither))
+  claim (result is not none) == is_one_each
+
+  if given.is_empty() { return none }
+  body = only_rate(:body, given, edit problems)
+  paint = only_rate(:paint, given, edit problems)
+  Rates { body: try body, paint: try paint }
+}
+
+// As `only`, for one trade's rate.
+fn only_rate(trade: Trade, given: [(Trade, Rate)], edit problems: List<Problem>) -> Rate? {
+  if given.count(each => each.0 == trade) == 1 {
+    return given.first_where(each => each.0 == trade)?.1
+  }
+
+  sources = given.filter_map(((named, rate)) => if named == trade { rate.source } else { none })
+  problems.push(not_just_once("rate {trade} | PRICE", sources))
+  none
+}
+
+fn not_just_once(form: Str, take sources: List<Source>) -> Problem {
+  Problem { message: "expected exactly one line of the form: {form}", sources }
+}
+
+// Adds a problem for each limit on the file's totals that it's over.
+fn check_limits(lines: [Line], has_rates: Bool, edit problems: List<Problem>) {
+  if is_too_large(lines) {
+    problems.push(Problem { message: "the hours or prices are too large to add up" })
+  }
+
+  if has_rates and unsigned_total_hours(lines) > max_rated_hours {
+    problems.push(Problem {
+      message: "with rates, the lines' hours may add up to at most 1,000,000, ignoring signs",
+    })
   }
 }
 
 fn is_too_large(lines: [Line]) -> Bool {
   claim result == not are_small_enough(positioned(lines))
 
-  hours_volume(lines) > max_volume
-    or lines.sum(line => magnitude(line.entry.amount.price.units)) > max_volume
+  unsigned_total_hours(lines) > max_unsigned_total
+    or lines.sum(line => magnitude(line.entry.amount.price.units)) > max_unsigned_total
 }
 
-fn hours_volume(lines: [Line]) -> i128 {
+fn unsigned_total_hours(lines: [Line]) -> i128 {
   claim result == unsigned_hours(positioned(lines))
 
   lines.sum(line => magnitude(line.entry.amount.hours.units))

@@ -59,6 +59,10 @@ spec fn rates_in(lines: [Str], trade: Trade) -> [HourlyPrice] {
   })
 }
 
+spec fn count_for(trade: Trade, given: [(Trade, Rate)]) -> Int {
+  given.count(each => each.0 == trade)
+}
+
 // The source is a line of the file that gives this rate.
 spec fn gives_rate(source: Source, file: [Str], trade: Trade, per_hour: HourlyPrice) -> Bool {
   quotes(source, file)
@@ -83,6 +87,8 @@ spec fn agree(a: Str, b: Str) -> Bool {
 
 // Every line is understood, and no two declarations conflict.
 spec fn are_sound(lines: [Str]) -> Bool {
+  opaque  // Looking at every pair of lines would make the proof of `gather` very slow.
+
   every line in lines {
     meaning(line) is not none and every other in lines { agree(line, other) }
   }
@@ -132,10 +138,39 @@ spec fn are_reported(file: [Str], count: Int, problems: [Problem]) -> Bool {
   }
 }
 
+// The draft has just what the file's lines say.
+spec fn is_draft_of(draft: Draft, file: [Str]) -> Bool {
+  draft.problems.is_empty() == are_sound(file)
+    and are_reported(file, file.size, draft.problems)
+    and positioned(draft.lines) == billed_in(file, file.size)
+    and (every kept in draft.lines { quotes(kept.source, file) })
+    and (if draft.problems.is_empty() {
+      every line in file { has_declaration(draft.overlaps, line) }
+    })
+    and are_declared_in(draft.overlaps, file)
+    and draft.names.map(found => found.0) == names_in(file)
+    and draft.supplements.map(found => found.0) == supplements_in(file)
+    and (every trade: Trade { count_for(trade, draft.rates) == rates_in(file, trade).size })
+    and every found in draft.rates { gives_rate(found.1.source, file, found.0, found.1.per_hour) }
+}
+
 proof fn kept_declarations_agree(overlaps: Map<Pair, Overlap>, lines: [Str]) {
   claim if every line in lines {
     meaning(line) is not none and has_declaration(overlaps, line)
   } {
     are_sound(lines)
+  }
+}
+
+// If the lines are sound up to and including the one at `index`, that one has added no problem.
+proof fn sound_line_adds_no_problem(overlaps: Map<Pair, Overlap>, file: [Str], index: Size) {
+  require index < file.size, are_declared_in(overlaps, file)
+  require every _, overlap in overlaps { overlap.source.line_number <= index + 1 }
+  require if meaning(file[index]) is some(:overlap(pair, _, _)) { overlaps.has(pair) }
+
+  claim if are_sound(file[..index + 1]) {
+    are_sound(file[..index])
+      and meaning(file[index]) is not none
+      and has_declaration(overlaps, file[index])
   }
 }
