@@ -116,6 +116,37 @@ With rates, a deduction must take off at least its labor, or the price of the ch
 paint lines if that's less. Otherwise the revision is rejected, and the message gives the least
 amount.
 
+In this example, the bumper went up by 44.50, of which 4.50 is the raised body rate and 40.00 is the
+part:
+
+    tmp/main examples/rated-original.txt examples/rated-supplement-1.txt
+
+```
+Estimate CLM-20417
+
+From the original to supplement 1
+
+Change   Panel               Operation  Hours    Price     Work    Rate    Parts
+changed  front bumper        replace     0.00   +44.50     0.00   +4.50   +40.00  was 1.50 hours, 512.40; now 1.50 hours, 556.90
+removed  headlamp            align      -0.50   -31.00   -31.00    0.00     0.00
+added    hood                paint      +2.80  +253.40  +163.80    0.00   +89.60
+added    hood                replace    +1.20  +692.75   +74.40   +3.60  +614.75
+added    hood + left fender  deduct     -0.40   -23.40   -23.40    0.00     0.00
+changed  left fender         repair     +1.50  +103.50   +93.00  +10.50     0.00  was 2.00 hours, 124.00; now 3.50 hours, 227.50
+
+The body rate is now 65.00, and was 62.00.
+
+                       Hours      Price     Work    Rate    Parts
+Total of the original   6.20     796.10
+Net change             +4.60  +1,039.75  +276.80  +18.60  +744.35
+Total of supplement 1  10.80   1,835.85
+
+In supplement 1  Hours   Rate     Price
+Body labor        6.20  65.00    403.00
+Paint labor       4.60  58.50    269.10
+Parts                          1,163.75
+```
+
 Each change's price is split into three more columns, where a missing line counts as zero:
 
 - **Work** is the later line's labor less the earlier line's, both at the earlier revision's rate.
@@ -125,15 +156,9 @@ Each change's price is split into three more columns, where a missing line count
 Net change has their sums, and each rate that changed gets a note. A line with the same hours and
 price isn't a change, whatever the rates do, so it adds nothing to these columns.
 
-The highest-numbered revision is also broken down, even if it's the only one. The hours and prices
-are sums over its lines, net of deductions, so labor is rounded line by line.
-
-```
-In supplement 1  Hours   Rate     Price
-Body labor        6.20  65.00    403.00
-Paint labor       4.60  58.50    269.10
-Parts                          1,163.75
-```
+The last table breaks down the highest-numbered revision, and it's there even if that's the only
+one. Its hours and prices are sums over the lines, net of deductions, so labor is rounded line by
+line.
 
 ## Overlaps that weren't deducted
 

@@ -70,3 +70,19 @@ test "a report that can't be written isn't a success" {
     expect process.wait_for_exit(1m) == 3
   })
 }
+
+const readme: [u8] = embed "../README.md"
+const examples = embed "../examples/"
+
+test "each command in README.md prints what's shown below it" {
+  text = readme.utf8() else panic("README.md is UTF-8")
+  shown = text.split_text("\n    tmp/main ").list()[1..]
+  expect shown.size == 3
+  paths: List<Text> = examples.map(((name, _)) => "examples/{name}")
+  with_files(List.filled_by(paths.size, at => (paths[at][..], examples[at].1)), () => {
+    for example in shown {
+      outcome = run_command(example.cut('\n').0)
+      expect example.split_text("```\n").get(1) == outcome.stdout + outcome.stderr
+    }
+  })
+}

@@ -1,36 +1,11 @@
 // What rates add to the report: Work, Rate and Parts, the notes on rates, and the breakdown.
 import server/scenarios { CommandResult }
 import ../main { run_on }
+import ./samples { rated_original, rated_supplement_1 }
 
 with scenarios
 
 test "with rates, the changes are split and the last revision is broken down" {
-  later = """
-    estimate CLM-20417
-    supplement 1
-    rate body | 65.00
-    rate paint | 58.50
-    overlap hood + left fender | 0.4
-    1 | hood | replace | 1.2 | 692.75
-    2 | hood | paint | 2.8 | 253.40
-    3 | left fender | paint | 2.2 | 128.70
-    4 | left fender | repair | 3.5 | 227.50
-    5 | left fender + hood | deduct | -0.4 | -23.40
-    6 | front bumper | replace | 1.5 | 556.90
-    """
-
-  earlier = """
-    estimate CLM-20417
-    supplement 0
-    rate body | 62.00
-    rate paint | 58.50
-    overlap hood + left fender | 0.4
-    1 | front bumper | replace | 1.5 | 512.40
-    2 | left fender | repair | 2.0 | 124.00
-    3 | left fender | paint | 2.2 | 128.70
-    4 | headlamp | align | 0.5 | 31.00
-    """
-
   expected = """
     Estimate CLM-20417
 
@@ -58,7 +33,8 @@ test "with rates, the changes are split and the last revision is broken down" {
 
     """
 
-  expect run_on([("s1", later), ("s0", earlier)]) == CommandResult { stdout: expected }
+  expect run_on([("s1", rated_supplement_1), ("s0", rated_original)])
+    == CommandResult { stdout: expected }
 }
 
 test "a single revision is broken down, with its labor rounded line by line" {

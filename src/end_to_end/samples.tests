@@ -4,6 +4,8 @@
 pub const original: [u8] = embed "../../examples/original.txt"
 pub const supplement_1: [u8] = embed "../../examples/supplement-1.txt"
 pub const supplement_2: [u8] = embed "../../examples/supplement-2.txt"
+pub const rated_original: [u8] = embed "../../examples/rated-original.txt"
+pub const rated_supplement_1: [u8] = embed "../../examples/rated-supplement-1.txt"
 
 // Together, these four lines follow the overlap rules.
 pub const overlap = "overlap hood + left fender | 0.4"
