@@ -1,8 +1,18 @@
 # estdiff
 
-Prints what changed between revisions (supplements) of a collision repair estimate, and rejects a
-revision that bills the paint labor of overlapping panels twice. If the revisions give their
-[labor rates](#labor-rates), it also tells more work from a raised rate or a dearer part.
+estdiff is a command for insurance adjusters. A body shop revises its collision repair estimate as
+it finds hidden damage, and each numbered revision is called a supplement. Give estdiff the
+revisions as text files, and it prints what was added, removed or changed, with the effect on the
+totals.
+
+Neighboring panels can overlap, which means that they share some paint work. When both are painted,
+the shared hours have to be deducted, and estdiff rejects a revision that bills them twice. If the
+revisions give their [labor rates](#labor-rates), it also shows how much of each change is due to
+more work, to a raised rate or to a dearer part.
+
+## Comparing revisions
+
+Build the program in this folder, and run it on two of the example files:
 
     stet build
     tmp/main examples/original.txt examples/supplement-1.txt
@@ -47,6 +57,8 @@ examples/supplement-2.txt: rejected: shared paint labor on hood + left fender is
 
 ## Writing an estimate
 
+Each file is one complete revision, such as this:
+
 ```
 # A comment takes a whole line.
 estimate CLM-20417
@@ -78,6 +90,9 @@ has a `|` anywhere, since `#2 | hood | …` could be line 2 or a comment. `# 2 |
   `supply`. The price is for the whole line, labor and parts together.
 - `NUMBER | PANEL + PANEL | deduct | -HOURS | -PRICE` is an overlap's deduction.
 - Hours and prices have at most two decimal places, and no commas or currency sign.
+
+## Naming a panel
+
 - Case and spacing don't matter in a panel's name, so `Left-Fender` and `leftfender` are both
   `left fender`. Nor does the style of a dash, a quotation mark or a fraction, so `driver’s ¼ panel`
   is `driver's 1/4 panel`. A fraction right after a digit is shown apart from it, so `2¼"` is shown
@@ -90,11 +105,13 @@ has a `|` anywhere, since `#2 | hood | …` could be line 2 or a comment. `# 2 |
   ends, and this is the one place where spacing matters. So `LT-fender` is `leftfender`, but
   `LTfender`, `LTD mirror` and `L trim` have no side.
 
-**The overlap rules.** When both panels of a declared overlap are painted, each has one paint line,
-and there's exactly one deduction. It has the declared hours, and takes something off the price,
-unless a panel is painted at no charge. No other deduction is allowed. Only a `paint` line counts
-as painting, so blending doesn't. Each revision is judged by its own declarations, so a supplement
-may drop an overlap or shrink it.
+## The overlap rules
+
+When both panels of a declared overlap are painted, each has one paint line, and there's exactly one
+deduction, which may name them either way around. It has the declared hours, and takes something off
+the price, unless a panel is painted at no charge. No other deduction is allowed. Only a `paint`
+line counts as painting, so blending doesn't. Each revision is judged by its own declarations, so a
+supplement may drop an overlap or shrink it.
 
 An overlap that's newly declared, altered or dropped gets a note. If it's dropped and later declared
 with other hours, the note also has the hours from the latest of the given files to declare it:
@@ -188,128 +205,54 @@ declared.
 
 ## What's proved, and what's tested
 
-The proofs cover every input, for runs that don't run out of memory or stop on an overflow. Two gaps
-apply to all the rules below:
+`stet prove` checks the proofs, and `stet test --scripts` runs the tests. A proof covers every
+input, for runs that don't run out of memory or stop on an overflow.
 
-- **Which names are the same panel is only tested.** That includes ignoring case, spacing and the
-  style of punctuation, and reading `LT`, `LH`, `RT` and `RH`.
-- **What's printed is only tested.** The proofs are about the verdicts, changes, amounts and cited
-  lines that the program works out. They don't cover turning those into tables and messages, or the
-  order of the changes.
+### Proved
 
-**Reading a file**
+These are about the verdicts, changes, amounts and cited lines that the program works out.
 
-- Only blank lines and comments are skipped, and a line that starts with `#` and a digit and has a
-  `|` is refused. If any line can't be understood, the file is malformed, and every such line is
-  cited.
-- Each numbered line reaches the estimate once, with its position and its text. Its hours and price
-  are exactly the numbers in its last two columns, which have at most two decimal places. A
-  deduction never adds to either.
-- A numbered line is for the panels and the operation in its second and third columns.
-- A line whose first word is `overlap` declares the two panels and the hours that it gives, and no
-  other line declares any.
-- A line whose first word is `rate` gives the body or paint rate that's written, from 1.00 to
-  9999.99, and no other line gives any.
-- The estimate has just the overlaps, the rates, the name and the supplement number that its lines
-  give.
-- If all its lines are understood, a file is malformed for just these reasons:
-  - it doesn't have exactly one name and one supplement number.
-  - it gives one overlap different hours.
-  - its amounts are too large to add up.
-  - it gives a rate twice, or without the other.
-  - it has rates and more than 1,000,000 hours.
+- **Reading.** Only blank lines and comments are skipped, and every line that isn't understood is
+  cited. Each numbered line is counted once, with the panels, operation, hours and price in its
+  columns. The overlaps and rates are just those that are written.
+- **Overlaps.** A revision is accepted if, and only if, it follows the overlap rules, including the
+  least that a deduction takes off with rates. A pair is the same either way around.
+- **Rejections.** Each overlap at fault gets one message, which cites its declaration, its panels'
+  paint lines and its deductions. An undeclared deduction gets one that cites just that line.
+- **Changes.** A line is listed exactly as often as one revision has it more than the other, so
+  reordering or renumbering lists nothing. The changes add up to the difference in totals, to the
+  cent and to the hundredth of an hour.
+- **Notes.** Just the overlaps that are newly declared, altered or dropped get a note. It has both
+  figures whenever the hours differ from the latest earlier declaration, and a dropped overlap's has
+  a warning just when both panels are painted.
+- **Rates.** Labor, Work, Rate and Parts are as defined above. The last three add up to the price on
+  every change and on Net change, and the breakdown adds up to the revision's total.
+- **The closing list.** It has just the overlaps described above, once each and in order, with the
+  right hours and reason. So each overlap that the last revision declares is either deducted once or
+  listed.
+- **The whole run.** There's a report if, and only if, every file can be read, is well formed,
+  follows the overlap rules and belongs with the others. Each file is in it once, in order of
+  supplement number. If a file is malformed or rejected, all the files' messages go to standard
+  error. Apart from wrong arguments, the exit code is as in the table above.
 
-The rest of reading a line is only tested: which lines are understood, how one is split into columns
-and words, and what an `estimate` or `supplement` line says. So is naming a missing rate.
+### Only tested
 
-Shortening a side should change no verdict and show as no change, and different parts should never
-be taken for one. Of those rules, just the last steps of reading a name are proved. A whole first
-word of `lt` or `lh` becomes `left`, `rt` or `rh` becomes `right`, any other name is left alone, and
-left and right stay apart. The panel is then worked out from that name alone, as it's shown. Tidying
-the name beforehand, and taking out its spaces afterward, are only tested.
+- **Which names are one panel, or one estimate,** is only tested, apart from the step that spells
+  out `LT`, `LH`, `RT` and `RH`.
+- **What's printed** is only tested. That covers the tables, all wording, the order of the changes,
+  which fault a message names, and the file names in messages.
+- **Which lines are understood** is mostly only tested, and so are how a line is split into columns
+  and words, and what an `estimate` or `supplement` line says.
+- **Some of the report's steps** are only tested: showing a removal and an addition as one change,
+  using the right revisions' rates, noting a changed rate, and the overall difference.
+- **Overflow** is checked for at run time. That the limits on amounts rule it out is only tested.
 
-**The overlap rules**
+### Where the tests are
 
-- A revision is accepted if it follows the overlap rules, and only then. So if it declares an
-  overlap and paints both panels, it deducts that overlap exactly once. Only its own declarations
-  count, so a supplement that drops or shrinks an overlap can still be accepted.
-- In an accepted revision with rates, each deduction takes off at least its labor, or the cheaper
-  paint line's price if that's less. The amount that's worked out for a message is the least that
-  would do.
-- Two panels make the same pair whichever way around they're given.
-- Each overlap at fault gets one message. It cites just a declaration of the overlap, the two
-  panels' paint lines and the deductions. If the deduction's price is the only fault, it also cites
-  the paint rate, in a file that has one.
-- A deduction whose overlap isn't declared gets one message, which cites just that line.
-
-Which fault a message names is only tested.
-
-**The changes**
-
-- A line is listed exactly as often as one revision has it more than the other, going by its panel,
-  operation, hours and price. So reordering or renumbering lines lists nothing.
-- The changes' effects add up to the difference in totals, to the cent and to the hundredth of an
-  hour.
-
-Showing a removal and an addition as one change, and the overall difference, are only tested.
-
-**The notes on overlaps**
-
-- From one revision to the next, each overlap that's newly declared, altered or dropped gets one
-  note that says which, and no other gets any. The notes are in order of their pairs.
-- Whenever an overlap's hours differ from its latest earlier declaration among the files given, its
-  note has both figures. If it was dropped in between, the note also has that declaration's
-  supplement number. If they don't differ, it has no earlier figure.
-
-The warning that both panels of a dropped overlap are painted is only tested.
-
-**Labor and parts**
-
-- A line's labor is its hours times the rate for its operation, rounded as [above](#labor-rates).
-- Each change's Work, Rate and Parts are as defined there, and Net change has their sums. On every
-  change and on Net change, the three add up to the price, to the cent.
-- The breakdown's body and paint labor are the sums over their lines. With its parts, they add up to
-  the revision's total, in hours and price.
-
-It's only tested that the report uses the right revisions' rates, notes the rates that changed, and
-leaves all this out for files without rates.
-
-**The overlaps that weren't deducted**
-
-- Each overlap that the last revision declares is either deducted exactly once or listed once, and
-  never both.
-- If the last revision paints both panels of an overlap that any of the revisions declares, it's
-  deducted or listed with a warning.
-- Nothing but those two kinds of overlap is listed.
-- Each row has the hours of the overlap's latest declaration. It names just the panels that have no
-  paint line or, for a dropped overlap, the last revision to declare it.
-- The rows are in order of their pairs, and the panels that a row names are in the pair's order.
-- Only a `paint` line counts as painting, so blending doesn't.
-
-**The whole run**
-
-- Files that can be read are accepted if, and only if, each is well formed and follows the overlap
-  rules, they all name one estimate and have different numbers, and all or none have rates.
-- Each file on the command line then reaches the report once, in order of supplement number, and has
-  a comparison with the one before it. Otherwise there's no report.
-- The report is then sent to standard output. The exit code is 0 if it was written, and 3 if not.
-- If any file is malformed or rejected, the messages of all the files are sent to standard error.
-  The exit code is 2 if one is malformed, and 1 if not.
-- The exit code is 2 if a file can't be read, or if each is sound but they don't belong together.
-
-Which names are the same estimate is only tested. So are what's said about files that can't be read
-or don't belong together, the file names in messages, and the exit code for wrong arguments.
-
-**The tests** compare whole reports with a plain model's, for generated histories of up to six
-revisions whose deductions are added, removed, repriced and turned around, and add up the printed
-rows. The histories have every operation, and overlaps that are dropped or aren't due. The tests
-compare the messages and cited lines with another model's, for up to four files with three overlaps
-each. Both models are run with and without rates, and with sides shortened at random. The tests try
-every dash, quotation mark and invisible character in a panel's name, every dash, space and
-invisible character in an estimate's, every fraction beside a number, and short names that start
-like a side. They check the printed order of the notes and the closing list on names such as
-`RTV sealant`, misspell each letter of an overlap's names, and run the built program on estimates of
-up to 150,000 lines, including lopsided ones.
-
-**Checked at run time.** Arithmetic is checked for overflow. That the limits on amounts, hours and
-rates rule one out is only tested, on the largest amounts.
+| Place | What it tests |
+|-|-|
+| `src/NAME.tests` | The module of the same name. `helpers.tests` has what the tests share. |
+| `src/end_to_end/` | The whole command on written examples, with a file for each subject. |
+| `src/models/` | Whole reports and messages for generated files, against two plain models. |
+| `src/properties/` | Rules that hold for any input, such as that the printed changes add up. |
+| `test/` | The built program, on estimates of up to 150,000 lines. |
