@@ -28,7 +28,7 @@ pub spec fn latest_declaration(revisions: [Accepted], pair: Pair) -> Declaration
 }
 
 // The map has each pair's latest declaration, and nothing else.
-pub spec fn are_latest(latest: Map<Pair, Declaration>, revisions: [Accepted]) -> Bool {
+spec fn are_latest(latest: Map<Pair, Declaration>, revisions: [Accepted]) -> Bool {
   every pair: Pair { latest.get(pair) == latest_declaration(revisions, pair) }
 }
 
@@ -37,11 +37,7 @@ pub fn latest_of(revisions: [Accepted]) -> Map<Pair, Declaration> {
   claim are_latest(result, revisions)
 
   var latest = Map<Pair, Declaration>()
-  for at in 0..revisions.size {
-    invariant are_latest(latest, revisions[..at])
-
-    update(edit latest, revisions, at)
-  }
+  for at in 0..revisions.size { update(edit latest, revisions, at) }
 
   latest
 }
@@ -102,6 +98,8 @@ pub fn notes(revisions: [Accepted]) -> List<List<Note>> {
   var all: List<List<Note>> = [[]], latest = Map<Pair, Declaration>()
   for at in 1..revisions.size {
     invariant all.size == at and are_latest(latest, revisions[..at - 1])
+
+    // The prover can do without this one, but it says why the claim holds of every revision.
     invariant every done in 1..at { are_notes_on(revisions, done, all[done]) }
 
     update(edit latest, revisions, at - 1)
