@@ -17,11 +17,14 @@ const max_unsigned_total = 1_000_000_000_000_000_000
 // With rates, its hours may add up to only this many hundredths, so that labor can't overflow.
 const max_rated_hours = 100_000_000
 
+// The rates that a file's lines give, with a list at each trade's position.
+type GivenRates = [List<(HourlyPrice, Source)>; 2]
+
 // What has been read so far.
 type Draft {
   names: List<(Text, Source)> = [],
   supplements: List<(Int, Source)> = [],
-  rates: List<(Trade, Rate)> = [],
+  rates: GivenRates = [[], []],
   overlaps: Map<Pair, Overlap> = Map(),
   lines: List<Line> = [],
   spellings: Spellings = Spellings.new(),
@@ -83,15 +86,12 @@ fn gather(text: Str) -> Draft {
     invariant every _, overlap in draft.overlaps { overlap.source.line_number <= index }
     invariant draft.names.map(found => found.0) == names_in(done)
     invariant draft.supplements.map(found => found.0) == supplements_in(done)
-    invariant every trade: Trade { count_for(trade, draft.rates) == rates_in(done, trade).size }
-    invariant every (trade, rate) in draft.rates {
-      gives_rate(rate.source, file, trade, rate.per_hour)
-    }
+    invariant every trade: Trade { are_rates_for(trade, draft.rates, file, index) }
 
     draft.add(line, Source { line_number: index + 1, text: line.trim() })
 
     // These give the first invariant, one direction each. Saying so keeps the proof quick.
-    proof {
+    prove draft.problems.is_empty() == are_sound(file[..index + 1]) by {
       kept_declarations_agree(draft.overlaps, file[..index + 1])
       sound_line_adds_no_problem(draft.overlaps, file, index)
     }
@@ -116,7 +116,7 @@ fn Draft.add(edit self, line: Str, take source: Source) {
     :blank => {}
     :name(name) => @names.push((name, source))
     :supplement(number) => @supplements.push((number, source))
-    :rate(trade, per_hour) => @rates.push((trade, Rate { per_hour, source }))
+    :rate(trade, per_hour) => @rates[Int(trade)].push((per_hour, source))
     :overlap(pair, hours, panel_names) => {
       for name in panel_names { @spellings.note(name) }
       @declare(pair, Overlap { hours, source })
@@ -166,36 +166,26 @@ fn only<T: Copy>(form: Str, found: [(T, Source)], edit problems: List<Problem>) 
   claim problems.is_empty() == ((old problems).is_empty() and found.size == 1)
 
   if found is [(value, _)] { return value }
-  problems.push(not_just_once(form, found.map(((_, source)) => source)))
+  problems.push(Problem {
+    message: "expected exactly one line of the form: {form}",
+    sources: found.map(((_, source)) => source),
+  })
+
   none
 }
 
 // A file gives each rate once, or neither. Anything else adds a problem.
-fn both_rates(given: [(Trade, Rate)], edit problems: List<Problem>) -> Rates? {
-  spec is_one_each = count_for(:body, given) == 1 and count_for(:paint, given) == 1
-  spec is_neither = count_for(:body, given) == 0 and count_for(:paint, given) == 0
-  claim problems.is_empty() == ((old problems).is_empty() and (is_one_each or is_neither))
-  claim (result is not none) == is_one_each
-
-  if given.is_empty() { return none }
+fn both_rates(given: GivenRates, edit problems: List<Problem>) -> Rates? {
+  if given.all(found => found.is_empty()) { return none }
   body = only_rate(:body, given, edit problems)
   paint = only_rate(:paint, given, edit problems)
   Rates { body: try body, paint: try paint }
 }
 
-// As `only`, for one trade's rate.
-fn only_rate(trade: Trade, given: [(Trade, Rate)], edit problems: List<Problem>) -> Rate? {
-  if given.count(each => each.0 == trade) == 1 {
-    return given.first_where(each => each.0 == trade)?.1
-  }
-
-  sources = given.filter_map(((named, rate)) => if named == trade { rate.source } else { none })
-  problems.push(not_just_once("rate {trade} | PRICE", sources))
-  none
-}
-
-fn not_just_once(form: Str, take sources: List<Source>) -> Problem {
-  Problem { message: "expected exactly one line of the form: {form}", sources }
+fn only_rate(trade: Trade, given: GivenRates, edit problems: List<Problem>) -> Rate? {
+  found = given[Int(trade)]
+  per_hour = try only("rate {trade} | PRICE", found, edit problems)
+  Rate { per_hour, source: found[0].1 }
 }
 
 // Adds a problem for each limit on the file's totals that it's over.

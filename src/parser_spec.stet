@@ -59,16 +59,20 @@ spec fn rates_in(lines: [Str], trade: Trade) -> [HourlyPrice] {
   })
 }
 
-spec fn count_for(trade: Trade, given: [(Trade, Rate)]) -> Int {
-  given.count(each => each.0 == trade)
-}
-
 // The source is a line of the file that gives this rate.
 spec fn gives_rate(source: Source, file: [Str], trade: Trade, per_hour: HourlyPrice) -> Bool {
   quotes(source, file)
     and meaning(file[source.line_number - 1]) is some(:rate(named, given))
     and named == trade
     and given == per_hour
+}
+
+// The trade's list has just the rates that the first `count` lines give it, each with its own line.
+spec fn are_rates_for(trade: Trade, given: GivenRates, file: [Str], count: Int) -> Bool {
+  require 0 <= count <= file.size
+
+  given[Int(trade)].map(found => found.0) == rates_in(file[..count], trade)
+    and every found in given[Int(trade)] { gives_rate(found.1, file, trade, found.0) }
 }
 
 spec fn has_rates_of(rates: Rates?, file: [Str]) -> Bool {
@@ -150,8 +154,7 @@ spec fn is_draft_of(draft: Draft, file: [Str]) -> Bool {
     and are_declared_in(draft.overlaps, file)
     and draft.names.map(found => found.0) == names_in(file)
     and draft.supplements.map(found => found.0) == supplements_in(file)
-    and (every trade: Trade { count_for(trade, draft.rates) == rates_in(file, trade).size })
-    and every found in draft.rates { gives_rate(found.1.source, file, found.0, found.1.per_hour) }
+    and every trade: Trade { are_rates_for(trade, draft.rates, file, file.size) }
 }
 
 proof fn kept_declarations_agree(overlaps: Map<Pair, Overlap>, lines: [Str]) {
